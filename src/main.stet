@@ -1,0 +1,42 @@
+// midden --listen HOST:PORT --members FILE [--data DIR]
+//
+// A broker that routes excavated finds to specialists. README.md describes the protocol.
+import cli
+import net
+import system
+import tasks
+import server/listener
+import server/saved_state
+import ./members { Members }
+import ./state { database }
+import ./talk
+
+data Options is cli.Cli {
+  listen: net.Address,  // where sorters and specialists connect
+  members: cli.File,    // each person's name, role and token
+  data: cli.File?,      // the folder that holds the opinions (data by default)
+}
+
+fn serve(address: net.Address, team: Members) {
+  has_listened = listener.serve(
+    address.host,
+    address.port,
+    talk.options,
+    port => Console.line("listening on {address.line_with_port(port)}"),
+    connection => talk.handle_connection(edit connection, team),
+    talk.send_goodbye,
+  )
+  if not has_listened { tasks.quit(1) }
+}
+
+// The exit code is 2 for a bad option or file, 3 if the data is in use, 4 if it's damaged, and 1
+// for any other failure.
+fn main() {
+  system.private_file_modes()  // so that this machine's other users can't read what it saves
+  options = cli.read<Options>("midden")
+  team = members.load(options.members.path())
+  folder: Path = options.data?.path() else "data"
+  with saved_state.Store = database.open_in(folder) {
+    database.upkeep().run(() => serve(options.listen, team))
+  }
+}

@@ -1,0 +1,72 @@
+// Handles one connection. An opinion is confirmed only once it's on disk.
+import error
+import net
+import server/listener
+import server/rules
+import ./members { Member, Members }
+import ./names { Name }
+import ./protocol { max_line_size }
+import ./refusal { Refusal }
+import ./state { database }
+
+pub const options: listener.Options = listener.Options {
+  idle_timeout: 30s,  // This is the time to log in.
+  read_timeout: 60s,
+  shutdown_timeout: 4s,
+  files_per_connection: 0,
+}
+
+pub fn handle_connection(edit connection: listener.Connection, team: Members) {
+  connection.mark_idle()  // A shutdown doesn't wait for a connection that is between requests.
+  first_line = connection.read_line(max_line_size)
+  member = team.log_in(connection.socket, protocol.parse_login(first_line)) catch refusal {
+    return connection.send("ERR {refusal.name}\n")
+  }
+
+  connection.send("OK {member.name} {if member.is_sorter { "sorter" } else { "specialist" }}\n")
+
+  // A specialist may only listen. TCP keepalive drops one whose link has died.
+  connection.idle_timeout = forever
+  loop {
+    connection.mark_idle()
+    line = connection.read_line(max_line_size)
+    reply = run(member, protocol.parse_command(line)) catch refusal {
+      if refusal.ends_connection { return connection.send("ERR {refusal.name}\n") }
+      "ERR {refusal.name}"
+    }
+
+    connection.send("{reply}\n")
+  }
+}
+
+fn run(member: Member, command: protocol.Command) -> Text fails Refusal {
+  match command {
+    :identify(find, group) => publish(member, find, group)
+  }
+}
+
+fn publish(member: Member, find: Name, group: Name) -> Text fails Refusal {
+  if not member.is_sorter { fail Refusal.not_a_sorter }
+  database.change(
+    rules.no_caller(),
+    (state, _) => state.record(find, member.name, group),
+  ) catch error.Error(failure) {
+    Log.line("can't save an opinion: {failure}")
+    fail if failure.had_no_effect() { Refusal.try_later } else { Refusal.maybe_saved }
+  }
+
+  "OK"
+}
+
+// The listener calls this whenever a connection ends, unless handle_connection returned normally.
+pub fn send_goodbye(socket: net.Conn, reason: listener.EndReason) {
+  word = match reason {
+    :full => "busy"
+    :idle => "timeout"
+    :draining => "shutdown"
+    :too_long => "too_long"
+    :stopped(_) | :closed | :aborted => return
+  }
+
+  _ = Net.write(socket, "BYE {word}\n")
+}
