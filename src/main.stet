@@ -1,29 +1,53 @@
-// midden --listen HOST:PORT --members FILE [--data DIR]
+// midden --listen HOST:PORT --tree FILE --members FILE [--data DIR]
 //
 // A broker that routes excavated finds to specialists. README.md describes the protocol.
 import cli
+import io
 import net
 import system
 import tasks
+import server/config
 import server/listener
 import server/saved_state
-import ./members { Members }
+import ./members
+import ./site { Site }
 import ./state { database }
 import ./talk
+import ./tree { Tree }
 
 data Options is cli.Cli {
   listen: net.Address,  // where sorters and specialists connect
+  tree: cli.File,       // the family tree, as an indented outline
   members: cli.File,    // each person's name, role and token
   data: cli.File?,      // the folder that holds the opinions (data by default)
 }
 
-fn serve(address: net.Address, team: Members) {
+fn load_tree(file: Path) -> Tree {
+  outline = io.read_text(file) catch e { fail config.exit_error(2, "{e}") }
+  tree.parse(outline) catch e {
+    fail config.exit_error(2, "{file}, line {e.line_number}: {e.flaw.explanation}")
+  }
+}
+
+// The tree may have been revised since the last run. Ignoring an opinion would quietly reroute its
+// find, so the operator has to put its group back.
+fn check_saved_opinions(family: Tree) {
+  for row in database.state().finds.all() {
+    for sorter, group in row.value().opinions {
+      if not family.groups.has(group) {
+        fail config.exit_error(2, "the tree has no {group}, which {sorter} named for {row.key()}")
+      }
+    }
+  }
+}
+
+fn serve(address: net.Address, site: Site) {
   has_listened = listener.serve(
     address.host,
     address.port,
     talk.options,
     port => Console.line("listening on {address.line_with_port(port)}"),
-    connection => talk.handle_connection(edit connection, team),
+    connection => talk.handle_connection(edit connection, site),
     talk.send_goodbye,
   )
   if not has_listened { tasks.quit(1) }
@@ -34,9 +58,14 @@ fn serve(address: net.Address, team: Members) {
 fn main() {
   system.private_file_modes()  // so that this machine's other users can't read what it saves
   options = cli.read<Options>("midden")
-  team = members.load(options.members.path())
+  site = Site {
+    members: members.load(options.members.path()),
+    tree: load_tree(options.tree.path()),
+  }
+
   folder: Path = options.data?.path() else "data"
   with saved_state.Store = database.open_in(folder) {
-    database.upkeep().run(() => serve(options.listen, team))
+    check_saved_opinions(site.tree)
+    database.upkeep().run(() => serve(options.listen, site))
   }
 }

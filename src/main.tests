@@ -1,9 +1,11 @@
 // These tests run the real main on a simulated network, disk and clock.
-import server/scenarios { checkpoint, run_command, send_sigterm, wait, write_bytes }
+import server/scenarios {
+  checkpoint, program_is_running, run_command, send_sigterm, wait, write_bytes, write_file,
+}
 
 with scenarios
 
-const arguments: List<Text> = ["--listen", "127.0.0.1:8090", "--members", "members.txt"]
+const arguments = "--listen 127.0.0.1:8090 --tree tree.txt --members members.txt"
 
 const members_file = """
   ana 1 the-secret-token-of-ana
@@ -13,13 +15,32 @@ const members_file = """
   tom 0 the-secret-token-of-tom
   """
 
+const tree_file = """
+  shellfish
+    bivalve
+      mussel
+      pipi
+    limpet
+  fish
+    snapper
+  """
+
 fn with_server(scenario: fn()) {
   scenarios.run(
     main,
-    settings: arguments.map(word => word[..]),
-    files: [("members.txt", members_file)],
+    settings: arguments.words().list(),
+    files: [("members.txt", members_file), ("tree.txt", tree_file)],
     scenario,
   )
+}
+
+// Stops the server if it's running, replaces one of its files, and returns why it then won't start.
+fn complaint_about(file: Str, contents: Str) -> Text {
+  if program_is_running() { send_sigterm() }
+  write_file(file, contents)
+  ended = run_command(arguments)
+  expect ended.exit_code == 2
+  ended.stderr
 }
 
 // Sends text on the named connection, which stays open, and returns what arrives within a second.
@@ -70,9 +91,37 @@ test "someone who hasn't logged in is dropped for silence, and a member isn't" {
 
 test "the server won't start if someone's role is unclear" {
   roles = each("ana 2 the-secret-token-of-ana\n", "{members_file}\nana 0 another-token-of-ana\n")
-  scenarios.run(main, autostart: false, files: [("members.txt", roles)], () => {
-    ended = run_command(arguments.join(" "))
-    expect ended.exit_code == 2 and ended.stderr.contains("needs one role")
+  with_server(() => {
+    expect complaint_about("members.txt", roles).contains("needs one role")
+  })
+}
+
+// ## The tree
+
+test "a member can list the groups, and a sorter can name no other" {
+  with_server(() => {
+    log_in(["ana"])
+    expect send("ana", "TREE") == """
+      GROUP shellfish -
+      GROUP bivalve shellfish
+      GROUP mussel bivalve
+      GROUP pipi bivalve
+      GROUP limpet shellfish
+      GROUP fish -
+      GROUP snapper fish
+      OK
+      """
+    expect send("ana", "IDENTIFY f1 Mussel") == "OK"
+    expect send("ana", "IDENTIFY f1 moa") == "ERR no_such_group"
+  })
+}
+
+test "the server won't start with a flawed tree, or one that lacks a group that someone named" {
+  with_server(() => {
+    log_in(["ana"])
+    expect send("ana", "IDENTIFY f1 mussel") == "OK"
+    expect complaint_about("tree.txt", "fish\n  fish\n").contains("line 2: the tree already has")
+    expect complaint_about("tree.txt", "fish\n").contains("no mussel, which ana named for f1")
   })
 }
 

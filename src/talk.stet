@@ -3,11 +3,13 @@ import error
 import net
 import server/listener
 import server/rules
-import ./members { Member, Members }
+import ./members { Member }
 import ./names { Name }
 import ./protocol { max_line_size }
 import ./refusal { Refusal }
+import ./site { Site }
 import ./state { database }
+import ./tree { name_of }
 
 pub const options: listener.Options = listener.Options {
   idle_timeout: 30s,  // This is the time to log in.
@@ -16,10 +18,10 @@ pub const options: listener.Options = listener.Options {
   files_per_connection: 0,
 }
 
-pub fn handle_connection(edit connection: listener.Connection, team: Members) {
+pub fn handle_connection(edit connection: listener.Connection, site: Site) {
   connection.mark_idle()  // A shutdown doesn't wait for a connection that is between requests.
   first_line = connection.read_line(max_line_size)
-  member = team.log_in(connection.socket, protocol.parse_login(first_line)) catch refusal {
+  member = site.members.log_in(connection.socket, protocol.parse_login(first_line)) catch refusal {
     return connection.send("ERR {refusal.name}\n")
   }
 
@@ -30,7 +32,7 @@ pub fn handle_connection(edit connection: listener.Connection, team: Members) {
   loop {
     connection.mark_idle()
     line = connection.read_line(max_line_size)
-    reply = run(member, protocol.parse_command(line)) catch refusal {
+    reply = run(site, member, protocol.parse_command(line)) catch refusal {
       if refusal.ends_connection { return connection.send("ERR {refusal.name}\n") }
       "ERR {refusal.name}"
     }
@@ -39,10 +41,23 @@ pub fn handle_connection(edit connection: listener.Connection, team: Members) {
   }
 }
 
-fn run(member: Member, command: protocol.Command) -> Text fails Refusal {
+fn run(site: Site, member: Member, command: protocol.Command) -> Text fails Refusal {
   match command {
-    :identify(find, group) => publish(member, find, group)
+    :identify(find, group) => {
+      _ = site.lineage(group)
+      publish(member, find, group)
+    }
+    :tree => list_groups(site)
   }
+}
+
+fn list_groups(site: Site) -> Text {
+  var reply = ""
+  for name, lineage in site.tree.groups {
+    reply.add("GROUP {name} {name_of(lineage[..lineage.size - 1])}\n")
+  }
+
+  reply + "OK"
 }
 
 fn publish(member: Member, find: Name, group: Name) -> Text fails Refusal {

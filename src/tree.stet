@@ -1,0 +1,53 @@
+// The family tree, which the operator supplies as an indented outline.
+import ./names { Name }
+
+// A group is known by its lineage: the names from the top of the tree down to its own. So one
+// group is within another exactly when its lineage starts with the other's.
+pub type Lineage = Frozen<List<Name>>
+
+// The groups are in the outline's order.
+pub type Tree { pub readonly groups: Map<Name, Lineage> }
+
+pub table Flaw | explanation: Literal {
+  bad_name     | "a name is one word of up to 200 bytes, and is indented only by spaces"
+  duplicate    | "the tree already has a group of this name"
+  misaligned   | "this isn't indented like the other groups at its level"
+  no_groups    | "the tree has no groups"
+}
+
+pub data BadTree { line_number: Int, flaw: Flaw }
+
+// Each line names a group, and is indented further than its parent. A # begins a comment.
+pub fn parse(outline: Str) -> Tree fails BadTree {
+  var groups = Map<Name, Lineage>()
+
+  // The latest group's lineage, and how far each name in it was indented.
+  var lineage = List<Name>(), indents = List<Int>()
+
+  for index, line in outline.trim_prefix("\u{feff}").lines() {
+    line_number = index + 1
+    entry = line.cut('#').0.trim_end()
+    if entry.is_empty() { continue }
+
+    indent = entry.skip(0, " ")
+    name = names.parse(entry[indent..]) else fail BadTree { line_number, flaw: :bad_name }
+    if groups.has(name) { fail BadTree { line_number, flaw: :duplicate } }
+
+    depth = indents.count(outer => outer < indent)
+    if indents.get(depth) is some(sibling) and sibling != indent {
+      fail BadTree { line_number, flaw: :misaligned }
+    }
+
+    lineage.truncate(depth)
+    lineage.push(name)
+    indents.truncate(depth)
+    indents.push(indent)
+    groups[name] = Frozen.of(lineage)
+  }
+
+  if groups.is_empty() { fail BadTree { line_number: 1, flaw: :no_groups } }
+  Tree { groups }
+}
+
+// Returns a lineage's own name, or "-" if it's empty.
+pub fn name_of(lineage: [Name]) -> Str { lineage.last() else "-" }
