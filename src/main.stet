@@ -1,4 +1,4 @@
-// midden --listen HOST:PORT --tree FILE --members FILE [--data DIR]
+// midden --listen HOST:PORT --tree FILE --members FILE [--quorum N] [--data DIR]
 //
 // A broker that routes excavated finds to specialists. README.md describes the protocol.
 import cli
@@ -9,6 +9,7 @@ import tasks
 import server/config
 import server/listener
 import server/saved_state
+import ./agreement { Quorum }
 import ./members
 import ./site { Site }
 import ./state { database }
@@ -19,6 +20,7 @@ data Options is cli.Cli {
   listen: net.Address,  // where sorters and specialists connect
   tree: cli.File,       // the family tree, as an indented outline
   members: cli.File,    // each person's name, role and token
+  quorum: Quorum = 2,   // the fewest opinions that can place a find in a group
   data: cli.File?,      // the folder that holds the opinions (data by default)
 }
 
@@ -61,6 +63,7 @@ fn main() {
   site = Site {
     members: members.load(options.members.path()),
     tree: load_tree(options.tree.path()),
+    quorum: options.quorum,
   }
 
   folder: Path = options.data?.path() else "data"

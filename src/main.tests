@@ -1,6 +1,6 @@
 // These tests run the real main on a simulated network, disk and clock.
 import server/scenarios {
-  checkpoint, program_is_running, run_command, send_sigterm, wait, write_bytes, write_file,
+  checkpoint, program_is_running, run_command, send_sigterm, start, wait, write_bytes, write_file,
 }
 
 with scenarios
@@ -122,6 +122,37 @@ test "the server won't start with a flawed tree, or one that lacks a group that 
     expect send("ana", "IDENTIFY f1 mussel") == "OK"
     expect complaint_about("tree.txt", "fish\n  fish\n").contains("line 2: the tree already has")
     expect complaint_about("tree.txt", "fish\n").contains("no mussel, which ana named for f1")
+  })
+}
+
+// ## Opinions
+
+test "only each sorter's latest opinion counts, however they spell the find" {
+  with_server(() => {
+    log_in(["ana", "ben", "sue"])
+    expect send("sue", "SHOW f1") == "ERR no_such_find"
+    for _ in 0..2 { expect send("ben", "IDENTIFY f1 mussel") == "OK" }
+    expect send("sue", "SHOW f1") == "OPINION ben mussel\nOK -"
+
+    expect send("ana", "IDENTIFY F1 mussel") == "OK"
+    expect send("sue", "SHOW f1") == "OPINION ana mussel\nOPINION ben mussel\nOK mussel"
+
+    expect send("ben", "IDENTIFY f1 pipi") == "OK"
+    expect send("sue", "SHOW f1") == "OPINION ana mussel\nOPINION ben pipi\nOK bivalve"
+  })
+}
+
+test "a restart weighs the saved opinions by the new tree and quorum" {
+  with_server(() => {
+    log_in(["ana"])
+    expect send("ana", "IDENTIFY f1 pipi") == "OK"
+    log_in(["ben"])
+    expect send("ben", "IDENTIFY f1 bivalve") == "OK"
+
+    write_file("tree.txt", "mollusc\n  bivalve\n    paphies\n      pipi\n")
+    start("{arguments} --quorum 1".words().map(word => "{word}"))
+    log_in(["sue"])
+    expect send("sue", "SHOW f1") == "OPINION ana pipi\nOPINION ben bivalve\nOK pipi"
   })
 }
 

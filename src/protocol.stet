@@ -4,7 +4,7 @@ import ./refusal { Refusal }
 
 pub const max_line_size = 1_024
 
-pub type Command = identify(find: Name, group: Name) | tree
+pub type Command = identify(find: Name, group: Name) | show(find: Name) | tree
 
 // Returns the token in a connection's first line.
 pub fn parse_login(line: [u8]) -> Text fails Refusal {
@@ -19,8 +19,9 @@ pub fn parse_command(line: [u8]) -> Command fails Refusal {
   verb = words.first() else fail Refusal.unknown_command
   match (verb.upper_ascii()[..], words[1..]) {
     ("IDENTIFY", [find, group]) => :identify(parse_name(find), parse_name(group))
+    ("SHOW", [find]) => :show(parse_name(find))
     ("TREE", []) => :tree
-    ("IDENTIFY" | "TREE", _) => fail Refusal.bad_arguments
+    ("IDENTIFY" | "SHOW" | "TREE", _) => fail Refusal.bad_arguments
     else => fail Refusal.unknown_command
   }
 }

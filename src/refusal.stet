@@ -5,6 +5,7 @@ pub table Refusal | ends_connection: Bool = false {
   login_first     | true
   bad_token       | true
   bad_arguments   | false  // There are too many or too few, or one is malformed.
+  no_such_find    | false
   no_such_group   | false
   not_a_sorter    | false
   full            | false  // There's no room for another find, or another sorter of this one.

@@ -3,11 +3,16 @@ import server/saved_state
 import server/store
 import ./names { Name }
 import ./refusal { Refusal }
+import ./tree { Lineage, Tree }
 
 const max_finds = 200_000
 
 // The group that each sorter last named.
 pub data Find { opinions: Map<Text, Name> = Map() }
+
+pub fn Find.lineages(self, family: Tree) -> List<Lineage> {
+  @opinions.map((_, group) => family.groups.get(group) else panic("main checks the saved groups"))
+}
 
 pub type State { pub readonly finds: store.Table<Name, Find> = store.Table(max_rows: max_finds) }
 

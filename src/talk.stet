@@ -3,6 +3,7 @@ import error
 import net
 import server/listener
 import server/rules
+import ./agreement { agreed_group }
 import ./members { Member }
 import ./names { Name }
 import ./protocol { max_line_size }
@@ -47,8 +48,19 @@ fn run(site: Site, member: Member, command: protocol.Command) -> Text fails Refu
       _ = site.lineage(group)
       publish(member, find, group)
     }
+    :show(find) => describe(site, find)
     :tree => list_groups(site)
   }
+}
+
+fn describe(site: Site, label: Name) -> Text fails Refusal {
+  find = database.state().finds.get(label) else fail Refusal.no_such_find
+  var reply = ""
+  for entry in find.opinions.entry_list().sorted_by(entry => entry.key[..]) {
+    reply.add("OPINION {entry.key} {entry.value}\n")
+  }
+
+  reply + "OK {name_of(agreed_group(find.lineages(site.tree), site.quorum))}"
 }
 
 fn list_groups(site: Site) -> Text {
