@@ -35,8 +35,8 @@ fn load_tree(file: Path) -> Tree {
 // find, so the operator has to put its group back.
 fn check_saved_opinions(family: Tree) {
   for row in database.state().finds.all() {
-    for sorter, group in row.value().opinions {
-      if not family.groups.has(group) {
+    for sorter, opinion in row.value().opinions {
+      if opinion.group is some(group) and not family.groups.has(group) {
         fail config.exit_error(2, "the tree has no {group}, which {sorter} named for {row.key()}")
       }
     }

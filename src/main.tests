@@ -65,7 +65,7 @@ test "a sorter may publish, and a specialist may not" {
   with_server(() => {
     expect send("ana", "LOGIN the-secret-token-of-ana") == "OK ana sorter"
     expect send("sue", "login the-secret-token-of-sue") == "OK sue specialist"
-    expect send("ana", "IDENTIFY f1 mussel") == "OK"
+    expect send("ana", "IDENTIFY f1 mussel") == "OK 1"
     expect send("sue", "IDENTIFY f1 mussel") == "ERR not_a_sorter"
   })
 }
@@ -85,7 +85,7 @@ test "someone who hasn't logged in is dropped for silence, and a member isn't" {
     expect receive("stranger") == ""
     wait(2m)
     expect receive("stranger") == "BYE timeout"
-    expect send("ana", "IDENTIFY f1 mussel") == "OK"
+    expect send("ana", "IDENTIFY f1 mussel") == "OK 1"
   })
 }
 
@@ -111,7 +111,7 @@ test "a member can list the groups, and a sorter can name no other" {
       GROUP snapper fish
       OK
       """
-    expect send("ana", "IDENTIFY f1 Mussel") == "OK"
+    expect send("ana", "IDENTIFY f1 Mussel") == "OK 1"
     expect send("ana", "IDENTIFY f1 moa") == "ERR no_such_group"
   })
 }
@@ -119,7 +119,7 @@ test "a member can list the groups, and a sorter can name no other" {
 test "the server won't start with a flawed tree, or one that lacks a group that someone named" {
   with_server(() => {
     log_in(["ana"])
-    expect send("ana", "IDENTIFY f1 mussel") == "OK"
+    expect send("ana", "IDENTIFY f1 mussel") == "OK 1"
     expect complaint_about("tree.txt", "fish\n  fish\n").contains("line 2: the tree already has")
     expect complaint_about("tree.txt", "fish\n").contains("no mussel, which ana named for f1")
   })
@@ -131,28 +131,49 @@ test "only each sorter's latest opinion counts, however they spell the find" {
   with_server(() => {
     log_in(["ana", "ben", "sue"])
     expect send("sue", "SHOW f1") == "ERR no_such_find"
-    for _ in 0..2 { expect send("ben", "IDENTIFY f1 mussel") == "OK" }
-    expect send("sue", "SHOW f1") == "OPINION ben mussel\nOK -"
+    for revision in 1..=2 { expect send("ben", "IDENTIFY f1 mussel") == "OK {revision}" }
+    expect send("sue", "SHOW f1") == "OPINION ben mussel 2\nOK -"
 
-    expect send("ana", "IDENTIFY F1 mussel") == "OK"
-    expect send("sue", "SHOW f1") == "OPINION ana mussel\nOPINION ben mussel\nOK mussel"
+    expect send("ana", "IDENTIFY F1 mussel") == "OK 1"
+    expect send("sue", "SHOW f1") == "OPINION ana mussel 1\nOPINION ben mussel 2\nOK mussel"
 
-    expect send("ben", "IDENTIFY f1 pipi") == "OK"
-    expect send("sue", "SHOW f1") == "OPINION ana mussel\nOPINION ben pipi\nOK bivalve"
+    expect send("ben", "IDENTIFY f1 pipi") == "OK 3"
+    expect send("sue", "SHOW f1") == "OPINION ana mussel 1\nOPINION ben pipi 3\nOK bivalve"
+  })
+}
+
+test "an opinion that was held up on an old connection doesn't undo a later one" {
+  with_server(() => {
+    log_in(["ana"])
+    expect send("old link", "LOGIN the-secret-token-of-ana") == "OK ana sorter"
+    expect send("ana", "WITHDRAW f1 8") == "OK 8"
+    expect send("old link", "IDENTIFY f1 mussel 7") == "ERR superseded"
+    expect send("ana", "SHOW f1") == "OPINION ana - 8\nOK -"
+    expect send("ana", "IDENTIFY f1 pipi") == "OK 9"
+  })
+}
+
+test "a withdrawn opinion doesn't count" {
+  with_server(() => {
+    log_in(["ana", "ben", "sue"])
+    for sorter in ["ana", "ben"] { expect send(sorter, "IDENTIFY f1 mussel") == "OK 1" }
+    expect send("sue", "WITHDRAW f1") == "ERR not_a_sorter"
+    expect send("ben", "WITHDRAW f1") == "OK 2"
+    expect send("sue", "SHOW f1") == "OPINION ana mussel 1\nOPINION ben - 2\nOK -"
   })
 }
 
 test "a restart weighs the saved opinions by the new tree and quorum" {
   with_server(() => {
     log_in(["ana"])
-    expect send("ana", "IDENTIFY f1 pipi") == "OK"
+    expect send("ana", "IDENTIFY f1 pipi") == "OK 1"
     log_in(["ben"])
-    expect send("ben", "IDENTIFY f1 bivalve") == "OK"
+    expect send("ben", "IDENTIFY f1 bivalve") == "OK 1"
 
     write_file("tree.txt", "mollusc\n  bivalve\n    paphies\n      pipi\n")
     start("{arguments} --quorum 1".words().map(word => "{word}"))
     log_in(["sue"])
-    expect send("sue", "SHOW f1") == "OPINION ana pipi\nOPINION ben bivalve\nOK pipi"
+    expect send("sue", "SHOW f1") == "OPINION ana pipi 1\nOPINION ben bivalve 1\nOK pipi"
   })
 }
 

@@ -1,10 +1,16 @@
 // Reads a client's lines.
+import ./finds { Revision }
 import ./names { Name }
 import ./refusal { Refusal }
+import ./state { Statement }
 
 pub const max_line_size = 1_024
 
-pub type Command = identify(find: Name, group: Name) | show(find: Name) | tree
+// This allows a time in nanoseconds, and leaves room for any number of unnumbered opinions after
+// it.
+const max_revision = 9_000_000_000_000_000_000
+
+pub type Command = publish(Statement) | show(find: Name) | tree
 
 // Returns the token in a connection's first line.
 pub fn parse_login(line: [u8]) -> Text fails Refusal {
@@ -18,12 +24,23 @@ pub fn parse_command(line: [u8]) -> Command fails Refusal {
   words = (line.utf8() else fail Refusal.bad_arguments).words().list()
   verb = words.first() else fail Refusal.unknown_command
   match (verb.upper_ascii()[..], words[1..]) {
-    ("IDENTIFY", [find, group]) => :identify(parse_name(find), parse_name(group))
+    ("IDENTIFY", [find, group, ..]) => parse_statement(find, parse_name(group), words[3..])
+    ("WITHDRAW", [find, ..]) => parse_statement(find, none, words[2..])
     ("SHOW", [find]) => :show(parse_name(find))
     ("TREE", []) => :tree
-    ("IDENTIFY" | "SHOW" | "TREE", _) => fail Refusal.bad_arguments
+    ("IDENTIFY" | "WITHDRAW" | "SHOW" | "TREE", _) => fail Refusal.bad_arguments
     else => fail Refusal.unknown_command
   }
+}
+
+fn parse_statement(find: Str, group: Name?, rest: [Str]) -> Command fails Refusal {
+  revision: Revision? = match rest {
+    [] => none
+    [word] if word.parse_digits(10) is some(number) and 1 <= number <= max_revision => number
+    else => fail Refusal.bad_arguments
+  }
+
+  :publish(Statement { find: parse_name(find), group, revision })
 }
 
 fn parse_name(word: Str) -> Name fails Refusal { names.parse(word) else fail Refusal.bad_arguments }

@@ -8,7 +8,8 @@ pub table Refusal | ends_connection: Bool = false {
   no_such_find    | false
   no_such_group   | false
   not_a_sorter    | false
-  full            | false  // There's no room for another find, or another sorter of this one.
+  superseded      | false  // The sorter has a later opinion of this find.
+  full            | false  // There's no room for another find.
   try_later       | false  // Nothing was done.
   maybe_saved     | false  // The disk failed while the opinion was being saved.
 }

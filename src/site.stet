@@ -3,10 +3,10 @@ import ./agreement { Quorum }
 import ./members { Members }
 import ./names { Name }
 import ./refusal { Refusal }
-import ./tree { Lineage, Tree }
+import ./tree { Tree }
 
 pub data Site { members: Members, tree: Tree, quorum: Quorum }
 
-pub fn Site.lineage(self, group: Name) -> Lineage fails Refusal {
-  @tree.groups.get(group) else fail Refusal.no_such_group
+pub fn Site.check_group(self, group: Name) fails Refusal {
+  if not @tree.groups.has(group) { fail Refusal.no_such_group }
 }

@@ -1,18 +1,11 @@
-// The stored data.
+// The stored data, and the rule that every change to it has to follow.
 import server/saved_state
 import server/store
+import ./finds { Find, Opinion, Revision }
 import ./names { Name }
 import ./refusal { Refusal }
-import ./tree { Lineage, Tree }
 
 const max_finds = 200_000
-
-// The group that each sorter last named.
-pub data Find { opinions: Map<Text, Name> = Map() }
-
-pub fn Find.lineages(self, family: Tree) -> List<Lineage> {
-  @opinions.map((_, group) => family.groups.get(group) else panic("main checks the saved groups"))
-}
 
 pub type State { pub readonly finds: store.Table<Name, Find> = store.Table(max_rows: max_finds) }
 
@@ -21,12 +14,34 @@ pub State is store.Tables
 pub const database = saved_state.Database<State>.new()
 
 pub State is saved_state.Stored {
-  fn rules(_before: State, _after: State, edit _tx: saved_state.Tx) {}
+  fn rules(before: State, after: State, edit tx: saved_state.Tx) {
+    nothing_is_lost =
+      after.finds.all_changes(before.finds, (_, was, now) => keeps_opinions(was, now))
+    tx.guard_rule("an opinion gives way only to a later one from its sorter", nothing_is_lost)
+  }
 }
 
-pub fn State.record(edit self, label: Name, sorter: Str, group: Name) fails Refusal {
-  if @finds.size() >= max_finds and not @finds.has(label) { fail Refusal.full }
-  var find = @finds.get(label) else Find {}
-  find.opinions[sorter] = group
-  @finds.put(label, find)
+fn keeps_opinions(was: Find?, now: Find?) -> Bool {
+  earlier = was else return true
+  later = now else return false
+  earlier.opinions.all((sorter, held) => {
+    later.opinions.get(sorter) is some(opinion) and opinion.revision >= held.revision
+  })
+}
+
+// What a sorter says about a find. With no group it's a withdrawal, and with no revision it comes
+// after whatever they've said so far.
+pub data Statement { find: Name, group: Name?, revision: Revision? }
+
+// Returns the opinion's revision.
+pub fn State.record(edit self, sorter: Str, statement: Statement) -> Revision fails Refusal {
+  if @finds.size() >= max_finds and not @finds.has(statement.find) { fail Refusal.full }
+  var find = @finds.get(statement.find) else Find()
+  revision = statement.revision else find.next_revision(sorter)
+  if not find.record(sorter, Opinion { revision, group: statement.group }) {
+    fail Refusal.superseded
+  }
+
+  @finds.put(statement.find, find)
+  revision
 }

@@ -4,12 +4,13 @@ import net
 import server/listener
 import server/rules
 import ./agreement { agreed_group }
+import ./finds { Opinion }
 import ./members { Member }
 import ./names { Name }
 import ./protocol { max_line_size }
 import ./refusal { Refusal }
 import ./site { Site }
-import ./state { database }
+import ./state { database, Statement }
 import ./tree { name_of }
 
 pub const options: listener.Options = listener.Options {
@@ -44,10 +45,7 @@ pub fn handle_connection(edit connection: listener.Connection, site: Site) {
 
 fn run(site: Site, member: Member, command: protocol.Command) -> Text fails Refusal {
   match command {
-    :identify(find, group) => {
-      _ = site.lineage(group)
-      publish(member, find, group)
-    }
+    :publish(statement) => publish(site, member, statement)
     :show(find) => describe(site, find)
     :tree => list_groups(site)
   }
@@ -57,7 +55,8 @@ fn describe(site: Site, label: Name) -> Text fails Refusal {
   find = database.state().finds.get(label) else fail Refusal.no_such_find
   var reply = ""
   for entry in find.opinions.entry_list().sorted_by(entry => entry.key[..]) {
-    reply.add("OPINION {entry.key} {entry.value}\n")
+    Opinion { group, revision } = entry.value
+    reply.add("OPINION {entry.key} {group else "-"} {revision}\n")
   }
 
   reply + "OK {name_of(agreed_group(find.lineages(site.tree), site.quorum))}"
@@ -72,17 +71,18 @@ fn list_groups(site: Site) -> Text {
   reply + "OK"
 }
 
-fn publish(member: Member, find: Name, group: Name) -> Text fails Refusal {
+fn publish(site: Site, member: Member, statement: Statement) -> Text fails Refusal {
   if not member.is_sorter { fail Refusal.not_a_sorter }
-  database.change(
+  if statement.group is some(group) { site.check_group(group) }
+  revision = database.change(
     rules.no_caller(),
-    (state, _) => state.record(find, member.name, group),
+    (state, _) => state.record(member.name, statement),
   ) catch error.Error(failure) {
     Log.line("can't save an opinion: {failure}")
     fail if failure.had_no_effect() { Refusal.try_later } else { Refusal.maybe_saved }
   }
 
-  "OK"
+  "OK {revision}"
 }
 
 // The listener calls this whenever a connection ends, unless handle_connection returned normally.

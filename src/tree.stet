@@ -49,5 +49,10 @@ pub fn parse(outline: Str) -> Tree fails BadTree {
   Tree { groups }
 }
 
+// The broker checks each group as it's named, and each saved one when it starts.
+pub fn Tree.lineage(self, group: Name) -> Lineage {
+  @groups.get(group) else panic("the group has been checked")
+}
+
 // Returns a lineage's own name, or "-" if it's empty.
 pub fn name_of(lineage: [Name]) -> Str { lineage.last() else "-" }

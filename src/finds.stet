@@ -1,0 +1,68 @@
+// One find, and each sorter's latest opinion of it.
+import server/store
+import ./names { Name }
+import ./tree { Lineage, Tree }
+
+// A sorter's opinions of one find are numbered in the order that the sorter formed them.
+pub type Revision = Int where it >= 1
+
+// An opinion with no group withdraws the earlier ones. It's kept, so that one of those can't come
+// back by arriving late.
+pub data Opinion { revision: Revision, group: Name? }
+
+pub type Find { pub readonly opinions: Map<Text, Opinion> = Map() }
+
+pub Find is store.Row
+
+pub fn Find.new() -> Find { Find {} }
+
+// If a sorter gives two opinions one number, the name that sorts last wins. That's arbitrary, but
+// it doesn't depend on which of them arrived first.
+pub fn Opinion.is_later_than(self, other: Opinion) -> Bool {
+  claim if @revision != other.revision { result == (@revision > other.revision) }
+
+  if @revision != other.revision { return @revision > other.revision }
+  group = @group else return false
+  other_group = other.group else return true
+  group > other_group
+}
+
+// The number for an opinion that its sorter didn't number.
+pub fn Find.next_revision(self, sorter: Str) -> Revision {
+  claim if @opinions.get(sorter) is some(held) { result > held.revision }
+
+  (@opinions.get(sorter)?.revision else 0) + 1
+}
+
+// Returns false, and changes nothing, if the sorter already has a later opinion.
+pub fn Find.record(edit self, sorter: Str, opinion: Opinion) -> Bool {
+  // **Latest.** The later opinion counts, and no other sorter's is touched.
+  claim result == not ((old @opinions).get(sorter) is some(held) and held.is_later_than(opinion))
+  claim if result { @opinions.get(sorter) == opinion } else { identical(self, old self) }
+  claim every other: Text {
+    other == sorter or @opinions.get(other) == (old @opinions).get(other)
+  }
+
+  if @opinions.get(sorter) is some(held) and held.is_later_than(opinion) { return false }
+  @opinions[sorter] = opinion
+  true
+}
+
+// The opinions that count, as lineages in the tree.
+pub fn Find.lineages(self, family: Tree) -> List<Lineage> {
+  @opinions.values().filter_map(opinion => opinion.group).map(group => family.lineage(group))
+}
+
+// ## Proofs
+
+// **Any order.** Swapping two arrivals leaves the same opinions, even if one sorter sent both.
+pub fn arrivals_commute(find: Find, first: (Text, Opinion), second: (Text, Opinion)) -> Bool {
+  claim result
+
+  var in_order = copy find, swapped = copy find
+  _ = in_order.record(first.0, first.1)
+  _ = in_order.record(second.0, second.1)
+  _ = swapped.record(second.0, second.1)
+  _ = swapped.record(first.0, first.1)
+  in_order.opinions == swapped.opinions
+}

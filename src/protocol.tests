@@ -1,0 +1,17 @@
+test "a revision is optional, and has to be in range" {
+  expect parse_command("identify F1  Pipi")
+    == :publish(Statement { find: "f1", group: "pipi", revision: none })
+  expect parse_command("WITHDRAW f1 9000000000000000000")
+    == :publish(Statement { find: "f1", group: none, revision: 9_000_000_000_000_000_000 })
+
+  number =
+    each("0", "-1", "+1", "1.5", "pipi", "9000000000000000001", "99999999999999999999", "1 2")
+  expect parse_command("WITHDRAW f1 {number}") fails :bad_arguments
+  expect parse_command("IDENTIFY f1 pipi {number}") fails :bad_arguments
+}
+
+test "any line is read or refused" (rest: List<u8>) {
+  line = concat([each("", "IDENTIFY ", "IDENTIFY f1 pipi ", "LOGIN "), rest])
+  _ = parse_command(line) catch _ {}
+  _ = parse_login(line) catch _ {}
+}

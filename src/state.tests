@@ -1,0 +1,21 @@
+// Returns whether the rule allows this edit, starting from Ana's second opinion of f1.
+fn is_allowed(make_edit: fn(edit State) fails Refusal) -> Bool {
+  var before = State {}
+  _ = before.record("ana", Statement { find: "f1", group: "pipi", revision: 2 })
+
+  var after = copy before, tx = saved_state.fake_tx("", Moment.epoch())
+  make_edit(edit after)
+  saved_state.run_rules(before, after, edit tx)
+  tx.broken_rule is none
+}
+
+test "no change can drop an opinion, or put an earlier one in its place" {
+  withdrawal = Statement { find: "f1", group: none, revision: none }
+  expect is_allowed(state => _ = state.record("ana", withdrawal))
+  expect not is_allowed(state => state.finds.remove("f1"))
+  expect not is_allowed(state => state.finds.put("f1", Find()))
+  expect not is_allowed(state => {
+    state.finds.remove("f1")
+    _ = state.record("ana", withdrawal)
+  })
+}
