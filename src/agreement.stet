@@ -29,6 +29,14 @@ pub fn is_supported(group: [Name], opinions: [Lineage], quorum: Quorum) -> Bool 
   support >= quorum and support >= 2 * against
 }
 
+// Whether the find is disputed across the edge of a group's branch.
+pub fn is_disputed(group: [Name], opinions: [Lineage]) -> Bool {
+  claim result == is_split(group, opinions)
+
+  Tally { support, against } = tally(group, opinions)
+  support > 0 and against > 0
+}
+
 // Returns the lineage of the most specific group that's supported, which is empty if none is.
 pub fn agreed_group(opinions: [Lineage], quorum: Quorum) -> List<Name> {
   // **Most specific.** The group has enough support, and so do just the groups that it's within.
@@ -63,7 +71,7 @@ pub fn agreed_group(opinions: [Lineage], quorum: Quorum) -> List<Name> {
 // ## Proofs
 
 // An opinion contradicts a group if their lineages differ at some level that both of them reach.
-pub spec fn contradicts(opinion: [Name], group: [Name]) -> Bool {
+spec fn contradicts(opinion: [Name], group: [Name]) -> Bool {
   any level in 0..min(opinion.size, group.size) { opinion[level] != group[level] }
 }
 
@@ -71,6 +79,11 @@ pub spec fn contradicts(opinion: [Name], group: [Name]) -> Bool {
 pub spec fn has_enough_support(group: [Name], opinions: [Lineage], quorum: Int) -> Bool {
   within = opinions.count(opinion => opinion.starts_with(group))
   within >= quorum and within >= 2 * opinions.count(opinion => contradicts(opinion, group))
+}
+
+pub spec fn is_split(group: [Name], opinions: [Lineage]) -> Bool {
+  opinions.any(opinion => opinion.starts_with(group))
+    and opinions.any(opinion => contradicts(opinion, group))
 }
 
 // Whether `agreed` is within every supported group that one of `followed` is within.
@@ -120,10 +133,14 @@ pub proof fn broad_opinion_is_harmless(
   claim if agreed_group(before, quorum).starts_with(group) {
     agreed_group(after, quorum).starts_with(group)
   }
+
+  // Nor does it start a dispute over one that's narrower.
+  claim if group.size > broad.size { is_disputed(group, after) == is_disputed(group, before) }
 }
 
 // **Any order.** The order of the opinions makes no difference.
 pub proof fn order_is_ignored(a: [Lineage], b: [Lineage], quorum: Quorum) {
   require is_permutation(a, b)
   claim agreed_group(a, quorum) == agreed_group(b, quorum)
+  claim every group: List<Name> { is_split(group, a) == is_split(group, b) }
 }

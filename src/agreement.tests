@@ -1,21 +1,5 @@
+import ./samples { lineages }
 import ./tree
-
-const outline = """
-  shellfish
-    bivalve
-      mussel
-      pipi
-    limpet
-  fish
-    snapper
-  """
-
-fn lineage(group: Str) -> Lineage {
-  (tree.parse(outline) catch _ { panic("the outline is valid") }).groups.get(Name(group))
-    else panic("the group is in the outline")
-}
-
-fn lineages(groups: Str) -> List<Lineage> { groups.words().map(group => lineage(group)) }
 
 fn agreed(groups: Str, quorum: Quorum = 2) -> Text {
   tree.name_of(agreed_group(lineages(groups), quorum))

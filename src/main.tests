@@ -2,6 +2,7 @@
 import server/scenarios {
   checkpoint, program_is_running, run_command, send_sigterm, start, wait, write_bytes, write_file,
 }
+import ./samples
 
 with scenarios
 
@@ -15,21 +16,11 @@ const members_file = """
   tom 0 the-secret-token-of-tom
   """
 
-const tree_file = """
-  shellfish
-    bivalve
-      mussel
-      pipi
-    limpet
-  fish
-    snapper
-  """
-
 fn with_server(scenario: fn()) {
   scenarios.run(
     main,
     settings: arguments.words().list(),
-    files: [("members.txt", members_file), ("tree.txt", tree_file)],
+    files: [("members.txt", members_file), ("tree.txt", samples.outline)],
     scenario,
   )
 }
