@@ -1,4 +1,4 @@
-// midden --listen HOST:PORT --tree FILE --members FILE [--quorum N] [--data DIR]
+// midden --listen HOST:PORT --tree FILE --members FILE [--quorum N] [--backlog N] [--data DIR]
 //
 // A broker that routes excavated finds to specialists. README.md describes the protocol.
 import cli
@@ -12,16 +12,17 @@ import server/saved_state
 import ./agreement { Quorum }
 import ./members
 import ./site { Site }
-import ./state { database }
+import ./state { Backlog, database }
 import ./talk
 import ./tree { Tree }
 
 data Options is cli.Cli {
-  listen: net.Address,  // where sorters and specialists connect
-  tree: cli.File,       // the family tree, as an indented outline
-  members: cli.File,    // each person's name, role and token
-  quorum: Quorum = 2,   // the fewest opinions that can place a find in a group
-  data: cli.File?,      // the folder that holds the opinions (data by default)
+  listen: net.Address,         // where sorters and specialists connect
+  tree: cli.File,              // the family tree, as an indented outline
+  members: cli.File,           // each person's name, role and token
+  quorum: Quorum = 2,          // the fewest opinions that can place a find in a group
+  backlog: Backlog = 100_000,  // how many changes a subscriber may fall behind
+  data: cli.File?,             // the folder that holds the opinions (data by default)
 }
 
 fn load_tree(file: Path) -> Tree {
@@ -64,6 +65,7 @@ fn main() {
     members: members.load(options.members.path()),
     tree: load_tree(options.tree.path()),
     quorum: options.quorum,
+    backlog: options.backlog,
   }
 
   folder: Path = options.data?.path() else "data"

@@ -1,6 +1,7 @@
 // These tests run the real main on a simulated network, disk and clock.
 import server/scenarios {
-  checkpoint, program_is_running, run_command, send_sigterm, start, wait, write_bytes, write_file,
+  checkpoint, power_loss, program_is_running, run_command, send_sigterm, start, wait, write_bytes,
+  write_file,
 }
 import ./samples
 
@@ -16,10 +17,10 @@ const members_file = """
   tom 0 the-secret-token-of-tom
   """
 
-fn with_server(scenario: fn()) {
+fn with_server(flags: Str = "", scenario: fn()) {
   scenarios.run(
     main,
-    settings: arguments.words().list(),
+    settings: "{arguments} {flags}".words().list(),
     files: [("members.txt", members_file), ("tree.txt", samples.outline)],
     scenario,
   )
@@ -168,6 +169,102 @@ test "a restart weighs the saved opinions by the new tree and quorum" {
   })
 }
 
+// ## Subscriptions
+
+// Has each sorter give this opinion, as in "f1 mussel".
+fn identify(sorters: [Str], opinion: Str) {
+  for sorter in sorters { expect send(sorter, "IDENTIFY {opinion}").starts_with("OK ") }
+}
+
+test "a find is rerouted as opinions change" {
+  with_server(() => {
+    log_in(["ana", "ben", "cam", "sue", "tom"])
+    expect send("sue", "SUBSCRIBE bivalve") == "OK 0"
+    expect send("tom", "SUBSCRIBE limpet") == "OK 0"
+
+    identify(["ana", "ben"], "f1 mussel")
+    identify(["cam"], "f1 shellfish")
+    expect receive("sue") == "ENTER bivalve f1 mussel 1"
+    expect receive("tom") == ""
+
+    identify(["cam"], "f1 limpet")
+    expect receive("sue") == "DISPUTE bivalve f1 mussel 1"
+    expect receive("tom") == "DISPUTE limpet f1 mussel 0"
+
+    identify(["ben"], "f1 limpet")
+    expect receive("sue") == "LEAVE bivalve f1 limpet 0"
+    expect receive("tom") == "ENTER limpet f1 limpet 1"
+
+    expect send("ana", "WITHDRAW f1") == "OK 2"
+    expect receive("sue") == "SETTLE bivalve f1 limpet 0"
+    expect receive("tom") == "SETTLE limpet f1 limpet 1"
+  })
+}
+
+test "a specialist who comes late, even after a power failure, hears how things stand" {
+  with_server(() => {
+    log_in(["ana", "ben"])
+    identify(["ana", "ben"], "f1 pipi")
+    identify(["ana", "ben"], "f2 snapper")
+    identify(["ana"], "f3 mussel")
+    identify(["ben"], "f3 fish")
+    power_loss()
+    start([])
+
+    log_in(["sue", "cam"])
+    expect send("sue", "SUBSCRIBE bivalve")
+      == "ENTER bivalve f1 pipi 1\nDISPUTE bivalve f3 - 1\nOK 1"
+    identify(["cam"], "f3 pipi")
+    expect receive("sue") == "ENTER bivalve f3 bivalve 2"
+  })
+}
+
+test "each subscription has its own count, and ends by itself" {
+  with_server(() => {
+    log_in(["ana", "ben", "sue"])
+    expect send("sue", "SUBSCRIBE moa") == "ERR no_such_group"
+    expect send("sue", "SUBSCRIBE shellfish") == "OK 0"
+    identify(["ana", "ben"], "f1 limpet")
+    expect send("sue", "SUBSCRIBE pipi") == "ENTER shellfish f1 limpet 1\nOK 0"
+    expect send("sue", "SUBSCRIBE pipi") == "ERR already_subscribed"
+
+    identify(["ana", "ben"], "f2 pipi")
+    expect send("sue", "UNSUBSCRIBE shellfish")
+      == "ENTER shellfish f2 pipi 2\nENTER pipi f2 pipi 1\nOK"
+    expect send("sue", "UNSUBSCRIBE shellfish") == "ERR not_subscribed"
+
+    identify(["ana", "ben"], "f3 pipi")
+    expect send("sue", "PING") == "ENTER pipi f3 pipi 2\nOK"
+  })
+}
+
+test "a sorter who subscribes hears of their own opinion before their next reply" {
+  with_server("--quorum 1", () => {
+    log_in(["ana"])
+    expect send("ana", "SUBSCRIBE fish\nIDENTIFY f1 snapper\nPING")
+      == "OK 0\nOK 1\nENTER fish f1 snapper 1\nOK"
+  })
+}
+
+test "a specialist who stops reading holds up nobody, and is cut off before missing a notice" {
+  with_server("--quorum 1 --backlog 20", () => {
+    log_in(["ana", "sue", "tom"])
+    for name in ["sue", "tom"] { expect send(name, "SUBSCRIBE fish") == "OK 0" }
+
+    // Long labels soon fill Sue's connection.
+    labels = List.filled_by(600, i => "{i}".pad_start(200, '0'))
+    notices = List.filled_by(600, i => "ENTER fish {labels[i]} snapper {i + 1}")
+    for first in 0..600 by 50 {
+      lines = labels[first..first + 50].map(label => "IDENTIFY {label} snapper")
+      expect send("ana", lines.join("\n")) == List.filled(50, "OK 1").join("\n")
+      expect receive("tom") == notices[first..first + 50].join("\n")
+    }
+
+    heard = receive("sue")
+    expect heard == "{notices[..heard.count("\n")].join("\n")}\nBYE behind"
+  })
+}
+
 // ## Connections
 
 test "bad arguments are refused, and a line that isn't a command closes the connection" {
@@ -185,6 +282,7 @@ test "bad arguments are refused, and a line that isn't a command closes the conn
 test "a shutdown doesn't wait for an idle client" {
   with_server(() => {
     log_in(["sue"])
+    expect send("sue", "SUBSCRIBE fish") == "OK 0"
     since = checkpoint()
     send_sigterm()
     expect since.exit_codes() == [0] and checkpoint().at - since.at < 1000

@@ -10,7 +10,13 @@ pub const max_line_size = 1_024
 // it.
 const max_revision = 9_000_000_000_000_000_000
 
-pub type Command = publish(Statement) | show(find: Name) | tree
+pub type Command =
+  | publish(Statement)
+  | subscribe(group: Name)
+  | unsubscribe(group: Name)
+  | show(find: Name)
+  | tree
+  | ping
 
 // Returns the token in a connection's first line.
 pub fn parse_login(line: [u8]) -> Text fails Refusal {
@@ -26,9 +32,13 @@ pub fn parse_command(line: [u8]) -> Command fails Refusal {
   match (verb.upper_ascii()[..], words[1..]) {
     ("IDENTIFY", [find, group, ..]) => parse_statement(find, parse_name(group), words[3..])
     ("WITHDRAW", [find, ..]) => parse_statement(find, none, words[2..])
+    ("SUBSCRIBE", [group]) => :subscribe(parse_name(group))
+    ("UNSUBSCRIBE", [group]) => :unsubscribe(parse_name(group))
     ("SHOW", [find]) => :show(parse_name(find))
     ("TREE", []) => :tree
-    ("IDENTIFY" | "WITHDRAW" | "SHOW" | "TREE", _) => fail Refusal.bad_arguments
+    ("PING", []) => :ping
+    ("IDENTIFY" | "WITHDRAW" | "SUBSCRIBE" | "UNSUBSCRIBE" | "SHOW" | "TREE" | "PING", _) =>
+      fail Refusal.bad_arguments
     else => fail Refusal.unknown_command
   }
 }

@@ -3,9 +3,10 @@ import ./agreement { Quorum }
 import ./members { Members }
 import ./names { Name }
 import ./refusal { Refusal }
+import ./state { Backlog }
 import ./tree { Tree }
 
-pub data Site { members: Members, tree: Tree, quorum: Quorum }
+pub data Site { members: Members, tree: Tree, quorum: Quorum, backlog: Backlog }
 
 pub fn Site.check_group(self, group: Name) fails Refusal {
   if not @tree.groups.has(group) { fail Refusal.no_such_group }

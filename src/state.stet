@@ -4,10 +4,23 @@ import server/store
 import ./finds { Find, Opinion, Revision }
 import ./names { Name }
 import ./refusal { Refusal }
+import ./subscription { Change }
+import ./tree { Tree }
 
 const max_finds = 200_000
 
-pub type State { pub readonly finds: store.Table<Name, Find> = store.Table(max_rows: max_finds) }
+// How many changes are kept for the clients that have yet to be told of them.
+pub type Backlog = Int where it >= 1
+
+// Only opinions are saved. Where they put a find is worked out as it's needed, so that's still
+// right after the tree or the quorum is revised.
+pub type State {
+  pub readonly finds: store.Table<Name, Find> = store.Table(max_rows: max_finds),
+
+  // The recent changes, by number. No subscription outlives a restart, so these needn't either.
+  pub readonly changes: store.Table<Int, Change, store.Unsaved> = store.Table(),
+  pub readonly latest_change: Int = 0,
+}
 
 pub State is store.Tables
 
@@ -34,14 +47,29 @@ fn keeps_opinions(was: Find?, now: Find?) -> Bool {
 pub data Statement { find: Name, group: Name?, revision: Revision? }
 
 // Returns the opinion's revision.
-pub fn State.record(edit self, sorter: Str, statement: Statement) -> Revision fails Refusal {
+pub fn State.record(
+  edit self,
+  sorter: Str,
+  statement: Statement,
+  family: Tree,
+  backlog: Backlog,
+) -> Revision fails Refusal {
   if @finds.size() >= max_finds and not @finds.has(statement.find) { fail Refusal.full }
   var find = @finds.get(statement.find) else Find()
+  before = find.lineages(family)
   revision = statement.revision else find.next_revision(sorter)
   if not find.record(sorter, Opinion { revision, group: statement.group }) {
     fail Refusal.superseded
   }
 
   @finds.put(statement.find, find)
+  @latest_change += 1
+  @changes.put(@latest_change, Change {
+    find: statement.find,
+    before,
+    after: find.lineages(family),
+  })
+
+  @changes.remove(@latest_change - backlog)
   revision
 }

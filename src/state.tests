@@ -1,7 +1,9 @@
+import ./samples { family }
+
 // Returns whether the rule allows this edit, starting from Ana's second opinion of f1.
 fn is_allowed(make_edit: fn(edit State) fails Refusal) -> Bool {
   var before = State {}
-  _ = before.record("ana", Statement { find: "f1", group: "pipi", revision: 2 })
+  _ = before.record("ana", Statement { find: "f1", group: "pipi", revision: 2 }, family(), 10)
 
   var after = copy before, tx = saved_state.fake_tx("", Moment.epoch())
   make_edit(edit after)
@@ -11,11 +13,11 @@ fn is_allowed(make_edit: fn(edit State) fails Refusal) -> Bool {
 
 test "no change can drop an opinion, or put an earlier one in its place" {
   withdrawal = Statement { find: "f1", group: none, revision: none }
-  expect is_allowed(state => _ = state.record("ana", withdrawal))
+  expect is_allowed(state => _ = state.record("ana", withdrawal, family(), 10))
   expect not is_allowed(state => state.finds.remove("f1"))
   expect not is_allowed(state => state.finds.put("f1", Find()))
   expect not is_allowed(state => {
     state.finds.remove("f1")
-    _ = state.record("ana", withdrawal)
+    _ = state.record("ana", withdrawal, family(), 10)
   })
 }

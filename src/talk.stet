@@ -4,13 +4,14 @@ import net
 import server/listener
 import server/rules
 import ./agreement { agreed_group }
+import ./feed { Feed, FellBehind }
 import ./finds { Opinion }
 import ./members { Member }
 import ./names { Name }
 import ./protocol { max_line_size }
 import ./refusal { Refusal }
 import ./site { Site }
-import ./state { database, Statement }
+import ./state { database, State, Statement }
 import ./tree { name_of }
 
 pub const options: listener.Options = listener.Options {
@@ -18,6 +19,7 @@ pub const options: listener.Options = listener.Options {
   read_timeout: 60s,
   shutdown_timeout: 4s,
   files_per_connection: 0,
+  memory_per_connection: 64 << 10,
 }
 
 pub fn handle_connection(edit connection: listener.Connection, site: Site) {
@@ -31,10 +33,16 @@ pub fn handle_connection(edit connection: listener.Connection, site: Site) {
 
   // A specialist may only listen. TCP keepalive drops one whose link has died.
   connection.idle_timeout = forever
+  serve_member(edit connection, site, member) catch FellBehind {} {
+    connection.send("BYE behind\n")
+  }
+}
+
+fn serve_member(edit connection: listener.Connection, site: Site, member: Member) {
+  var feed = Feed()
   loop {
-    connection.mark_idle()
-    line = connection.read_line(max_line_size)
-    reply = run(site, member, protocol.parse_command(line)) catch refusal {
+    line = feed.read_line(edit connection)
+    reply = respond(edit connection, edit feed, site, member, line) catch Refusal(refusal) {
       if refusal.ends_connection { return connection.send("ERR {refusal.name}\n") }
       "ERR {refusal.name}"
     }
@@ -43,16 +51,32 @@ pub fn handle_connection(edit connection: listener.Connection, site: Site) {
   }
 }
 
-fn run(site: Site, member: Member, command: protocol.Command) -> Text fails Refusal {
-  match command {
+fn respond(
+  edit connection: listener.Connection,
+  edit feed: Feed,
+  site: Site,
+  member: Member,
+  line: [u8],
+) -> Text {
+  // A reply comes after the notices for everything that was confirmed before its command.
+  state = database.state()
+  feed.catch_up(edit connection, state)
+
+  match protocol.parse_command(line) {
     :publish(statement) => publish(site, member, statement)
-    :show(find) => describe(site, find)
+    :subscribe(group) => "OK {feed.subscribe(edit connection, site, state, group)}"
+    :unsubscribe(group) => {
+      feed.unsubscribe(group)
+      "OK"
+    }
+    :show(find) => describe(site, state, find)
     :tree => list_groups(site)
+    :ping => "OK"
   }
 }
 
-fn describe(site: Site, label: Name) -> Text fails Refusal {
-  find = database.state().finds.get(label) else fail Refusal.no_such_find
+fn describe(site: Site, state: State, label: Name) -> Text fails Refusal {
+  find = state.finds.get(label) else fail Refusal.no_such_find
   var reply = ""
   for entry in find.opinions.entry_list().sorted_by(entry => entry.key[..]) {
     Opinion { group, revision } = entry.value
@@ -76,7 +100,7 @@ fn publish(site: Site, member: Member, statement: Statement) -> Text fails Refus
   if statement.group is some(group) { site.check_group(group) }
   revision = database.change(
     rules.no_caller(),
-    (state, _) => state.record(member.name, statement),
+    (state, _) => state.record(member.name, statement, site.tree, site.backlog),
   ) catch error.Error(failure) {
     Log.line("can't save an opinion: {failure}")
     fail if failure.had_no_effect() { Refusal.try_later } else { Refusal.maybe_saved }
