@@ -1,5 +1,6 @@
 // One find, and each sorter's latest opinion of it.
 import server/store
+import ./agreement { agreed_group, is_disputed, Quorum }
 import ./names { Name }
 import ./tree { Lineage, Tree }
 
@@ -50,10 +51,65 @@ pub fn Find.record(edit self, sorter: Str, opinion: Opinion) -> Bool {
 
 // The opinions that count, as lineages in the tree.
 pub fn Find.lineages(self, family: Tree) -> List<Lineage> {
-  @opinions.values().filter_map(opinion => opinion.group).map(group => family.lineage(group))
+  claim result == counted(self, family)
+
+  var lineages = List<Lineage>()
+  opinions = @opinions.values()
+  for done, opinion in opinions {
+    invariant lineages == lineages_of(opinions[..done], family)
+
+    if opinion.group is some(group) { lineages.push(family.lineage(group)) }
+  }
+
+  lineages
 }
 
 // ## Proofs
+
+// The lineage of each opinion that names a group.
+pub spec fn counted(find: Find, family: Tree) -> [Lineage] {
+  lineages_of(find.opinions.values(), family)
+}
+
+spec fn lineages_of(opinions: [Opinion], family: Tree) -> [Lineage] {
+  opinions.filter(opinion => opinion.group is not none).map(opinion => named_by(opinion, family))
+}
+
+// The empty lineage is for opinions that `Find.lineages` skips or panics on.
+spec fn named_by(opinion: Opinion, family: Tree) -> Lineage {
+  if opinion.group is some(group) and family.groups.get(group) is some(lineage) {
+    lineage
+  } else {
+    Frozen.of(List<Name>())
+  }
+}
+
+// **Any order.** Finds with the same opinions have the same group and the same disputes, whichever
+// sorter spoke first.
+pub proof fn same_opinions_same_result(
+  a: Find,
+  b: Find,
+  family: Tree,
+  quorum: Quorum,
+  branch: [Name],
+) {
+  require a.opinions == b.opinions
+  claim if a.lineages(family) returns of_a {
+    if b.lineages(family) returns of_b {
+      agreed_group(of_a, quorum) == agreed_group(of_b, quorum)
+        and is_disputed(branch, of_a) == is_disputed(branch, of_b)
+    }
+  }
+
+  permutation_of_equal_maps(a.opinions, b.opinions)
+  permutation_filter(a.opinions.values(), b.opinions.values(), opinion => opinion.group is not none)
+  permutation_map(
+    a.opinions.values().filter(opinion => opinion.group is not none),
+    b.opinions.values().filter(opinion => opinion.group is not none),
+    opinion => named_by(opinion, family),
+  )
+  agreement.order_is_ignored(counted(a, family), counted(b, family), quorum)
+}
 
 // **Any order.** Swapping two arrivals leaves the same opinions, even if one sorter sent both.
 pub fn arrivals_commute(find: Find, first: (Text, Opinion), second: (Text, Opinion)) -> Bool {

@@ -1,10 +1,11 @@
 // The stored data, and the rule that every change to it has to follow.
 import server/saved_state
 import server/store
-import ./finds { Find, Opinion, Revision }
+import ./agreement { has_enough_support }
+import ./finds { counted, Find, Opinion, Revision }
 import ./names { Name }
 import ./refusal { Refusal }
-import ./subscription { Change }
+import ./subscription { Change, Subscription }
 import ./tree { Tree }
 
 const max_finds = 200_000
@@ -54,6 +55,14 @@ pub fn State.record(
   family: Tree,
   backlog: Backlog,
 ) -> Revision fails Refusal {
+  // The statement is saved as this sorter's opinion of this find, and no other find changes.
+  claim if succeeds {
+    @finds.row(statement.find)?.opinions.get(sorter)
+      == Opinion { revision: result, group: statement.group }
+  }
+
+  claim @finds.differs_only_at(old @finds, statement.find)
+
   if @finds.size() >= max_finds and not @finds.has(statement.find) { fail Refusal.full }
   var find = @finds.get(statement.find) else Find()
   before = find.lineages(family)
@@ -72,4 +81,32 @@ pub fn State.record(
 
   @changes.remove(@latest_change - backlog)
   revision
+}
+
+// ## Proofs
+
+spec fn State.finds_in_branch(self, subscription: Subscription, family: Tree) -> Int {
+  @finds.sum(
+    find => Int(has_enough_support(subscription.branch, counted(find, family), subscription.quorum))
+  )
+}
+
+// **Running count.** A count that equals the finds in its branch still does once a statement has
+// been recorded, and the subscription has followed the one change that this adds.
+pub fn count_stays_true(
+  edit state: State,
+  edit subscription: Subscription,
+  sorter: Str,
+  statement: Statement,
+  family: Tree,
+  backlog: Backlog,
+) {
+  claim if succeeds
+      and old subscription.count == (old state).finds_in_branch(old subscription, family) {
+    subscription.count == state.finds_in_branch(subscription, family)
+  }
+
+  next = state.latest_change + 1
+  _ = state.record(sorter, statement, family, backlog)
+  if state.changes.get(next) is some(change) { _ = subscription.follow(change) }
 }
