@@ -1,8 +1,11 @@
 // These tests run the real main on a simulated network, disk and clock.
+import sim
+import tasks
 import server/scenarios {
-  checkpoint, power_loss, program_is_running, run_command, send_sigterm, start, wait, write_bytes,
-  write_file,
+  checkpoint, power_loss, program_is_running, run_command, send_sigterm, set_disk_fault, start,
+  wait, write_bytes, write_file,
 }
+import ./model { Group, Model, Said, Specialist, Tray }
 import ./samples
 
 with scenarios
@@ -13,6 +16,7 @@ const members_file = """
   ana 1 the-secret-token-of-ana
   ben 1 the-secret-token-of-ben
   cam 1 the-secret-token-of-cam
+  dee 1 the-secret-token-of-dee
   sue 0 the-secret-token-of-sue
   tom 0 the-secret-token-of-tom
   """
@@ -262,6 +266,129 @@ test "a specialist who stops reading holds up nobody, and is cut off before miss
 
     heard = receive("sue")
     expect heard == "{notices[..heard.count("\n")].join("\n")}\nBYE behind"
+  })
+}
+
+// ## Against the model
+
+type Sorter = ana | ben | cam | dee
+type Label = f1 | f2
+type SmallRevision = Int where 1 <= it <= 3
+type Step = say(Sorter, Label, Group?, SmallRevision?) | toggle(Group)
+
+fn subscribe(edit specialist: Specialist, name: Str, branch: Group) {
+  specialist.trays[branch] = Tray {}
+  answer = send(name, "SUBSCRIBE {branch.name}")
+  (listing, rest) = answer.cut_text("OK ")
+  specialist.hear(listing)
+  (count, later_notices) = (rest else panic("no reply")).cut('\n')
+  expect count == "{specialist.trays[branch].inside.size}"
+  specialist.hear(later_notices else "")
+}
+
+fn ping(edit specialist: Specialist, name: Str) {
+  specialist.hear(send(name, "PING").strip_suffix("OK") else panic("no reply"))
+}
+
+fn expect_up_to_date(edit specialist: Specialist, name: Str, rules: Model) {
+  ping(edit specialist, name)
+  for branch, tray in specialist.trays { expect tray == rules.tray(branch) }
+}
+
+fn say(edit rules: Model, sorter: Str, find: Str, group: Group?, number: SmallRevision?) {
+  revision = number else (rules.latest(sorter, find)?.revision else 0) + 1
+  said = Said { sorter, find, revision, group }
+  rules.history.push(said)
+
+  command = if group is some(named) { "IDENTIFY {find} {named.name}" } else { "WITHDRAW {find}" }
+  reply = send(sorter, if number is none { command } else { "{command} {revision}" })
+  expect reply
+    == if rules.latest(sorter, find) == said { "OK {revision}" } else { "ERR superseded" }
+  expect send(sorter, "SHOW {find}").lines().last() == "OK {rules.agreed(find)?.name else "-"}"
+}
+
+// Sue follows every branch from the start, and Tom comes and goes.
+test "the broker agrees with the model" (quorum: SmallRevision, steps: List<Step>) {
+  with_server("--quorum {quorum}", () => {
+    log_in(["ana", "ben", "cam", "dee", "sue", "tom"])
+    var rules = Model { quorum }, sue = Specialist {}, tom = Specialist {}
+    for branch in Group.all { subscribe(edit sue, "sue", branch) }
+
+    for step in steps {
+      match step {
+        :say(sorter, find, group, number) => say(edit rules, sorter.name, find.name, group, number)
+        :toggle(branch) if tom.trays.has(branch) => {
+          expect send("tom", "UNSUBSCRIBE {branch.name}") == "OK"
+          tom.trays.swap_remove(branch)
+        }
+        :toggle(branch) => subscribe(edit tom, "tom", branch)
+      }
+
+      expect_up_to_date(edit sue, "sue", rules)
+      expect_up_to_date(edit tom, "tom", rules)
+    }
+  })
+}
+
+// ## Races and failures
+
+test "a specialist who subscribes while sorters are at work misses nothing, and hears nothing twice" {
+  with_server(() => {
+    log_in(["ana", "ben", "cam", "sue"])
+    opinions = [("ana", Group.mussel), ("ben", Group.pipi), ("cam", Group.limpet)]
+    var sue = Specialist {}
+    _ = simulate(
+      only: [],
+      () => tasks.all(
+        () => {
+          wait(Duration.from_ms(Sim.below(8)))
+          subscribe(edit sue, "sue", :bivalve)
+        },
+        () => tasks.map(
+          opinions,
+          ((sorter, group)) => send(sorter, "IDENTIFY f1 {group.name}\nIDENTIFY f2 {group.name}"),
+        ),
+      ),
+    )
+
+    ping(edit sue, "sue")
+    expect sue.trays[:bivalve]
+      == Tray { inside: Set.of(["f1", "f2"]), disputed: Set.of(["f1", "f2"]) }
+  })
+}
+
+test "nobody hears of an opinion that couldn't be saved" {
+  with_server("--quorum 1", () => {
+    log_in(["ana", "sue"])
+    expect send("sue", "SUBSCRIBE fish") == "OK 0"
+    set_disk_fault(:full)
+    expect send("ana", "IDENTIFY f1 snapper") == "ERR try_later"
+    expect send("sue", "SHOW f1") == "ERR no_such_find"
+
+    set_disk_fault(:ok)
+    identify(["ana"], "f2 snapper")
+    expect receive("sue") == "ENTER fish f2 snapper 1"
+  })
+}
+
+// This runs many times, with a crash, a power loss, a full disk or a failed sync at each step.
+test "whatever fails, an opinion that was confirmed or announced is kept" {
+  with_server("--quorum 1", () => {
+    log_in(["ana", "sue"])
+    expect send("sue", "SUBSCRIBE fish") == "OK 0"
+    reply = simulate(() => send("ana", "IDENTIFY f1 snapper"))
+    heard = send("sue", "PING")
+
+    log_in(["tom"])
+    listing = send("tom", "SUBSCRIBE fish")
+    if listing == "OK 0" {
+      expect reply != "OK 1" and not heard.contains("ENTER")
+    } else {
+      expect listing == "ENTER fish f1 snapper 1\nOK 1" and reply != "ERR try_later"
+
+      // If Sue is still connected, her count has kept up.
+      expect heard != "OK"
+    }
   })
 }
 
