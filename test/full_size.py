@@ -1,0 +1,123 @@
+#!/usr/bin/env python3
+# Fills the built broker with as many finds as it holds while specialists listen, kills it, and
+# checks that it comes back with the same counts. The test runner sets PROGRAM and PORT.
+import os
+import socket
+import subprocess
+import time
+from concurrent.futures import ThreadPoolExecutor
+
+FINDS = 200_000
+SORTERS = 200
+PORT = int(os.environ["PORT"])
+
+# Four phyla, each with 2,500 species that are twelve levels down.
+PHYLA, SPECIES, DEPTH = 4, 2_500, 12
+
+
+def write_files():
+    with open("tree.txt", "w") as tree:
+        for phylum in range(PHYLA):
+            for level in range(DEPTH - 1):
+                print(" " * level + f"p{phylum}_level{level}", file=tree)
+            for species in range(SPECIES):
+                print(" " * DEPTH + f"p{phylum}_species{species}", file=tree)
+    with open("members.txt", "w") as members:
+        print("sue 0 the-secret-token-of-sue", file=members)
+        for sorter in range(SORTERS):
+            print(f"s{sorter} 1 the-secret-token-of-s{sorter}", file=members)
+
+
+def start():
+    flags = f"--listen 127.0.0.1:{PORT} --tree tree.txt --members members.txt --quorum 1"
+    server = subprocess.Popen([os.environ["PROGRAM"], *flags.split()], stdout=subprocess.PIPE)
+    assert server.stdout.readline().startswith(b"listening on"), "the broker didn't start"
+    return server
+
+
+class Client:
+    def __init__(self, name):
+        self.socket = socket.create_connection(("127.0.0.1", PORT), timeout=120)
+        self.lines = self.socket.makefile()
+        assert self.ask(f"LOGIN the-secret-token-of-{name}").startswith("OK ")
+
+    def send(self, line):
+        self.socket.sendall(f"{line}\n".encode())
+
+    def read(self):
+        return self.lines.readline().rstrip("\n")
+
+    def ask(self, line):
+        self.send(line)
+        return self.read()
+
+
+def sort_share(sorter):
+    client = Client(f"s{sorter}")
+    finds = range(sorter, FINDS, SORTERS)
+    client.send("\n".join(f"IDENTIFY f{n} p{n % PHYLA}_species{n % SPECIES}" for n in finds))
+    for _ in finds:
+        assert client.read() == "OK 1"
+
+
+def hear_whole_phylum(client, phylum):
+    heard = set()
+    while len(heard) < FINDS // PHYLA:
+        event, _, find, group, count = client.read().split()
+        heard.add(find)
+        n = int(find[1:])
+        assert (event, group, int(count)) == ("ENTER", f"p{phylum}_species{n % SPECIES}", len(heard))
+
+
+def timed(what, work):
+    began = time.monotonic()
+    result = work()
+    print(f"{what}: {time.monotonic() - began:.1f} s", flush=True)
+    return result
+
+
+def fill():
+    with ThreadPoolExecutor(PHYLA + SORTERS) as pool:
+        jobs = []
+        for phylum in range(PHYLA):
+            client = Client("sue")
+            assert client.ask(f"SUBSCRIBE p{phylum}_level0") == "OK 0"
+            jobs.append(pool.submit(hear_whole_phylum, client, phylum))
+        jobs += [pool.submit(sort_share, sorter) for sorter in range(SORTERS)]
+        for job in jobs:
+            job.result()
+
+
+def list_phylum():
+    client = Client("sue")
+    client.send("SUBSCRIBE p1_level5")
+    hear_whole_phylum(client, 1)
+    assert client.read() == f"OK {FINDS // PHYLA}"
+
+
+# Every sorter names a different species of one genus.
+def quarrel():
+    for sorter in range(SORTERS):
+        assert Client(f"s{sorter}").ask(f"IDENTIFY f0 p2_species{sorter}").startswith("OK ")
+    client = Client("sue")
+    client.send("SHOW f0")
+    assert [client.read() for _ in range(SORTERS + 1)][-1] == f"OK p2_level{DEPTH - 2}"
+
+
+write_files()
+server = start()
+try:
+    timed("identifying every find", fill)
+    assert Client("s0").ask("IDENTIFY one_too_many p0_level0") == "ERR full"
+
+    server.kill()
+    server.wait()
+    server = timed("restarting", start)
+    timed("listing a phylum", list_phylum)
+    timed("a quarrel among all the sorters", quarrel)
+    assert Client("sue").ask("SHOW " + "x" * 1_020) == "BYE too_long"
+
+    server.terminate()
+    assert server.wait(20) == 0, "the broker didn't stop cleanly"
+finally:
+    server.kill()
