@@ -7,10 +7,13 @@ const max_name_size = 200
 // A name is one word of the protocol, in which "-" stands for no name.
 pub type Name = Text where 1 <= it.size <= max_name_size
 
+// A label that's pasted with one of these would look like another find's, and split its opinions.
+fn is_invisible(c: Char) -> Bool {
+  c.is_space() or c.is_unsafe_to_print() or unicode.is_default_ignorable(c)
+}
+
 pub fn parse(word: Str) -> Name? {
-  if word == "-" or word.char_list().any(c => c.is_space() or c.is_unsafe_to_print()) {
-    return none
-  }
+  if word == "-" or word.char_list().any(c => is_invisible(c)) { return none }
 
   Name.of(unicode.name_key(word))
 }
@@ -18,4 +21,5 @@ pub fn parse(word: Str) -> Name? {
 expect parse("TP2/14.b") == "tp2/14.b"
 expect parse("P\u{100}UA") is some(name) and parse("pa\u{304}ua") == name
 expect parse(each("", "-", "blue mussel", "a\rb", "a\u{202e}b")) is none
+expect parse(each("\u{feff}f1", "f\u{200b}1", "f\u{a0}1")) is none
 expect parse("a".repeat(200)) is not none and parse("a".repeat(201)) is none
