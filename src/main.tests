@@ -77,10 +77,12 @@ test "a stranger is turned away, and their later lines aren't run" {
 
 test "someone who hasn't logged in is dropped for silence, and a member isn't" {
   with_server(() => {
-    log_in(["ana"])
+    log_in(["ana", "sue"])
+    expect send("sue", "SUBSCRIBE fish") == "OK 0"
     expect receive("stranger") == ""
     wait(2m)
     expect receive("stranger") == "BYE timeout"
+    expect send("sue", "PING") == "OK"
     expect send("ana", "IDENTIFY f1 mussel") == "OK 1"
   })
 }
@@ -394,15 +396,24 @@ test "whatever fails, an opinion that was confirmed or announced is kept" {
 
 // ## Connections
 
-test "bad arguments are refused, and a line that isn't a command closes the connection" {
+test "a member's typo is refused without ending their connection, unless it's too long to read" {
   with_server(() => {
     log_in(["ana", "ben"])
     expect send("ana", "IDENTIFY f1") == "ERR bad_arguments"
     expect send("ana", "IDENTIFY - mussel") == "ERR bad_arguments"
-
-    answer = write_bytes("ana", "HELLO\nIDENTIFY f1 mussel\n", 1s)
-    expect answer.bytes() == "ERR unknown_command\n" and answer.is_closed()
+    expect send("ana", "HELLO\n\nIDENTIFY f1 mussel")
+      == "ERR unknown_command\nERR unknown_command\nOK 1"
     expect send("ben", "x".repeat(1_025)) == "BYE too_long"
+  })
+}
+
+test "a notice can go out while half of a command has arrived" {
+  with_server("--quorum 1", () => {
+    log_in(["ana", "sue"])
+    expect exchange("sue", "SUBSCRIBE fish\nPI") == "OK 0"
+    identify(["ana"], "f1 snapper")
+    expect receive("sue") == "ENTER fish f1 snapper 1"
+    expect send("sue", "NG") == "OK"
   })
 }
 

@@ -26,6 +26,7 @@ pub fn handle_connection(edit connection: listener.Connection, site: Site) {
   connection.mark_idle()  // A shutdown doesn't wait for a connection that is between requests.
   first_line = connection.read_line(max_line_size)
   member = site.members.log_in(connection.socket, protocol.parse_login(first_line)) catch refusal {
+    // The client may be speaking another protocol, so its later lines mustn't be read.
     return connection.send("ERR {refusal.name}\n")
   }
 
@@ -43,7 +44,6 @@ fn serve_member(edit connection: listener.Connection, site: Site, member: Member
   loop {
     line = feed.read_line(edit connection)
     reply = respond(edit connection, edit feed, site, member, line) catch Refusal(refusal) {
-      if refusal.ends_connection { return connection.send("ERR {refusal.name}\n") }
       "ERR {refusal.name}"
     }
 
