@@ -58,9 +58,6 @@ pub fn agreed_group(opinions: [Lineage], quorum: Quorum) -> List<Name> {
     while agreed.size < opinion.size
         and opinion.starts_with(agreed)
         and is_supported(opinion[..agreed.size + 1], opinions, quorum) {
-      invariant agreed.is_empty() or has_enough_support(agreed, opinions, quorum)
-      invariant covers(agreed, opinions[..done], opinions, quorum)
-
       agreed.push(opinion[agreed.size])
     }
   }

@@ -102,12 +102,6 @@ pub proof fn same_opinions_same_result(
   }
 
   permutation_of_equal_maps(a.opinions, b.opinions)
-  permutation_filter(a.opinions.values(), b.opinions.values(), opinion => opinion.group is not none)
-  permutation_map(
-    a.opinions.values().filter(opinion => opinion.group is not none),
-    b.opinions.values().filter(opinion => opinion.group is not none),
-    opinion => named_by(opinion, family),
-  )
   agreement.order_is_ignored(counted(a, family), counted(b, family), quorum)
 }
 
