@@ -14,3 +14,15 @@
 5. I hear whenever a find enters my branch, leaves it or is disputed across its edge.
 6. My running count equals the finds that are in my branch.
 7. An opinion that the broker confirmed is never lost.
+
+## Other rules
+- A find exists from the first time a sorter identifies or withdraws it, and is never removed. The broker holds 200,000, and then answers `ERR full` for new ones.
+- A name has at most 200 bytes and no invisible characters, and a line has at most 1,024 bytes. Names are sent back in lower case, and no two groups may share one.
+- A sorter who changes from a species to a broad group no longer supports the species, so the find may leave it.
+- If a sorter gives two opinions of a find the same revision, the group whose name sorts last counts, and a withdrawal loses to any group. Sending the opinion that already counts, with its revision, gets `OK` again.
+- A find that moves between groups inside a branch causes no notice for that branch.
+- When one opinion causes two notices for a branch, `ENTER` or `LEAVE` comes first.
+- Any member may subscribe to any branch and see every opinion, and may have several connections.
+- A client has 30 seconds to log in, and 60 seconds of silence in the middle of a line. Once logged in, it may be silent between lines for as long as it likes. One that reads nothing of what's waiting for 60 seconds is dropped.
+- The tree, the members and the quorum are read at startup, and the saved opinions are weighed by the new ones. The broker won't start if the tree lacks a group that a current opinion names.
+- Opinions belong to the name in the members file. They still count after that name is removed, so renaming a sorter lets them count twice.
