@@ -23,6 +23,6 @@
 - A find that moves between groups inside a branch causes no notice for that branch.
 - When one opinion causes two notices for a branch, `ENTER` or `LEAVE` comes first.
 - Any member may subscribe to any branch and see every opinion, and may have several connections.
-- A client has 30 seconds to log in, and 60 seconds of silence in the middle of a line. Once logged in, it may be silent between lines for as long as it likes. One that reads nothing of what's waiting for 60 seconds is dropped.
+- A client is dropped after 30 seconds of silence before its login, or 60 in the middle of a line. Once logged in, it may be silent between lines for as long as it likes. One that reads nothing of what's waiting for 60 seconds is dropped.
 - The tree, the members and the quorum are read at startup, and the saved opinions are weighed by the new ones. The broker won't start if the tree lacks a group that a current opinion names.
 - Opinions belong to the name in the members file. They still count after that name is removed, so renaming a sorter lets them count twice.

@@ -57,11 +57,27 @@ pub fn State.record(
 ) -> Revision fails Refusal {
   // The statement is saved as this sorter's opinion of this find, and no other find changes.
   claim if succeeds {
-    @finds.row(statement.find)?.opinions.get(sorter)
-      == Opinion { revision: result, group: statement.group }
+    @opinion_of(statement.find, sorter) == Opinion { revision: result, group: statement.group }
   }
 
   claim @finds.differs_only_at(old @finds, statement.find)
+
+  // No other sorter's opinion of it changes either.
+  claim every other: Text {
+    other == sorter
+      or @opinion_of(statement.find, other) == (old self).opinion_of(statement.find, other)
+  }
+
+  // A higher revision is accepted unless there's no room for the find, and a lower one never is.
+  spec held = (old self).opinion_of(statement.find, sorter)?.revision else 0
+  spec has_room = (old @finds).size() < max_finds or (old @finds).has(statement.find)
+  claim if has_room and (statement.revision is none or (statement.revision else 0) > held) {
+    succeeds
+  }
+
+  claim if succeeds {
+    result >= held and result == (statement.revision else held + 1)
+  }
 
   if @finds.size() >= max_finds and not @finds.has(statement.find) { fail Refusal.full }
   var find = @finds.get(statement.find) else Find()
@@ -84,6 +100,10 @@ pub fn State.record(
 }
 
 // ## Proofs
+
+spec fn State.opinion_of(self, find: Name, sorter: Str) -> Opinion? {
+  (try @finds.row(find)).opinions.get(sorter)
+}
 
 spec fn State.finds_in_branch(self, subscription: Subscription, family: Tree) -> Int {
   @finds.sum(
