@@ -1,8 +1,8 @@
 // One find, and each sorter's latest opinion of it.
 import server/store
-import ./agreement { agreed_group, is_disputed, Quorum }
+import ./agreement { agreed_group, has_enough_support, is_disputed, Quorum }
 import ./names { Name }
-import ./tree { Lineage, Tree }
+import ./tree { is_rooted, Lineage, Tree }
 
 // A sorter's opinions of one find are numbered in the order that the sorter formed them.
 pub type Revision = Int where it >= 1
@@ -81,6 +81,35 @@ spec fn named_by(opinion: Opinion, family: Tree) -> Lineage {
     lineage
   } else {
     Frozen.of(List<Name>())
+  }
+}
+
+// **Most specific.** A find's agreed group is one of the tree's. The branches that count the find
+// are that group's, its parent's and so on up, and no others.
+pub proof fn find_is_under_its_agreed_group(
+  find: Find,
+  family: Tree,
+  quorum: Quorum,
+  branch: Name,
+) {
+  require family.groups.has(branch)
+  claim if find.lineages(family) returns opinions {
+    agreed = agreed_group(opinions, quorum)
+    is_in_branch = has_enough_support(family.groups[branch], opinions, quorum)
+    match agreed.last() {
+      some(name) => family.groups.has(name) and is_in_branch == family.is_within(name, branch)
+      none => not is_in_branch
+    }
+  }
+
+  if find.lineages(family) returns opinions {
+    agreed = agreed_group(opinions, quorum)
+    if agreed.last() is some(name) {
+      prove every opinion in opinions { is_rooted(opinion, family.groups) }
+      prove opinions.any(opinion => opinion.starts_with(agreed))
+      prove family.groups.get(name) is some(lineage) and lineage == agreed
+      tree.lineages_follow_parents(family, name, branch)
+    }
   }
 }
 

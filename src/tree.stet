@@ -7,6 +7,8 @@ pub type Lineage = Frozen<List<Name>>
 
 // The groups are in the outline's order.
 pub type Tree { pub readonly groups: Map<Name, Lineage> }
+  // Each group's lineage is its parent's lineage and then its own name.
+  claim every name, lineage in @groups { lineage.last() == name and is_rooted(lineage, @groups) }
 
 pub table Flaw | explanation: Literal {
   bad_name     | "a name is one word of up to 200 bytes, and is indented only by spaces"
@@ -25,6 +27,9 @@ pub fn parse(outline: Str) -> Tree fails BadTree {
   var lineage = List<Name>(), indents = List<Int>()
 
   for index, line in outline.trim_prefix("\u{feff}").lines() {
+    invariant every name, known in groups { known.last() == name and is_rooted(known, groups) }
+    invariant is_rooted(lineage, groups) and indents.size == lineage.size
+
     line_number = index + 1
     entry = line.cut('#').0.trim_end()
     if entry.is_empty() { continue }
@@ -56,3 +61,31 @@ pub fn Tree.lineage(self, group: Name) -> Lineage {
 
 // Returns a lineage's own name, or "-" if it's empty.
 pub fn name_of(lineage: [Name]) -> Str { lineage.last() else "-" }
+
+// ## Proofs
+
+// Whether each name in `lineage` is a group, whose own lineage is this one as far as that name.
+pub spec fn is_rooted(lineage: [Name], groups: Map<Name, Lineage>) -> Bool {
+  every level in 0..lineage.size {
+    groups.get(lineage[level]) is some(above) and above == lineage[..level + 1]
+  }
+}
+
+// The group directly above this one, as TREE reports it.
+spec fn Tree.parent(self, group: Name) -> Name? {
+  lineage = try @groups.get(group)
+  lineage.get(lineage.size - 2)
+}
+
+// Whether going up from `group`, one parent at a time, reaches `branch`.
+pub spec fn Tree.is_within(self, group: Name, branch: Name) -> Bool {
+  decreases @groups.get(group)?.size else 0
+
+  group == branch or (@parent(group) is some(above) and @is_within(above, branch))
+}
+
+// The other proofs compare lineages. This says that they're then about the tree's branches.
+pub proof fn lineages_follow_parents(family: Tree, group: Name, branch: Name) {
+  require family.groups.has(group), family.groups.has(branch)
+  claim family.groups[group].starts_with(family.groups[branch]) == family.is_within(group, branch)
+}
