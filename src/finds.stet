@@ -20,7 +20,7 @@ pub fn Find.new() -> Find { Find {} }
 // If a sorter gives two opinions one number, the name that sorts last wins. That's arbitrary, but
 // it doesn't depend on which of them arrived first.
 pub fn Opinion.is_later_than(self, other: Opinion) -> Bool {
-  claim if @revision != other.revision { result == (@revision > other.revision) }
+  claim result == outranks(self, other)
 
   if @revision != other.revision { return @revision > other.revision }
   group = @group else return false
@@ -38,7 +38,7 @@ pub fn Find.next_revision(self, sorter: Str) -> Revision {
 // Returns false, and changes nothing, if the sorter already has a later opinion.
 pub fn Find.record(edit self, sorter: Str, opinion: Opinion) -> Bool {
   // **Latest.** The later opinion counts, and no other sorter's is touched.
-  claim result == not ((old @opinions).get(sorter) is some(held) and held.is_later_than(opinion))
+  claim result == not ((old @opinions).get(sorter) is some(held) and outranks(held, opinion))
   claim if result { @opinions.get(sorter) == opinion } else { identical(self, old self) }
   claim every other: Text {
     other == sorter or @opinions.get(other) == (old @opinions).get(other)
@@ -65,6 +65,12 @@ pub fn Find.lineages(self, family: Tree) -> List<Lineage> {
 }
 
 // ## Proofs
+
+// The rule in NOTES.md: the higher revision wins, and then the name that sorts last. A withdrawal
+// sorts before every name.
+pub spec fn outranks(a: Opinion, b: Opinion) -> Bool {
+  a.revision > b.revision or (a.revision == b.revision and (a.group else "") > (b.group else ""))
+}
 
 // The lineage of each opinion that names a group.
 pub spec fn counted(find: Find, family: Tree) -> [Lineage] {

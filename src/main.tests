@@ -151,6 +151,22 @@ test "an opinion that was held up on an old connection doesn't undo a later one"
   })
 }
 
+test "of two opinions with one revision, the name that sorts last counts, and can be sent again" {
+  with_server(() => {
+    log_in(["ana"])
+    expect send("ana", "WITHDRAW f1 5") == "OK 5"
+    for group in ["mussel", "pipi", "pipi"] {
+      expect send("ana", "IDENTIFY f1 {group} 5") == "OK 5"
+    }
+
+    for line in ["IDENTIFY f1 mussel 5", "WITHDRAW f1 5"] {
+      expect send("ana", line) == "ERR superseded"
+    }
+
+    expect send("ana", "SHOW f1") == "OPINION ana pipi 5\nOK -"
+  })
+}
+
 test "a withdrawn opinion doesn't count" {
   with_server(() => {
     log_in(["ana", "ben", "sue"])

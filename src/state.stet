@@ -2,7 +2,7 @@
 import server/saved_state
 import server/store
 import ./agreement { has_enough_support }
-import ./finds { counted, Find, Opinion, Revision }
+import ./finds { counted, Find, Opinion, outranks, Revision }
 import ./names { Name }
 import ./refusal { Refusal }
 import ./subscription { Change, Subscription }
@@ -31,7 +31,9 @@ pub State is saved_state.Stored {
   fn rules(before: State, after: State, edit tx: saved_state.Tx) {
     nothing_is_lost =
       after.finds.all_changes(before.finds, (_, was, now) => keeps_opinions(was, now))
-    tx.guard_rule("an opinion gives way only to a later one from its sorter", nothing_is_lost)
+    kept_opinions =
+      tx.keeps_rule("an opinion gives way only to a later one from its sorter", nothing_is_lost)
+    proved require kept_opinions
   }
 }
 
@@ -39,9 +41,12 @@ fn keeps_opinions(was: Find?, now: Find?) -> Bool {
   earlier = was else return true
   later = now else return false
   earlier.opinions.all((sorter, held) => {
-    later.opinions.get(sorter) is some(opinion) and opinion.revision >= held.revision
+    later.opinions.get(sorter) is some(opinion) and rank(opinion) >= rank(held)
   })
 }
+
+// This doesn't use `Opinion.is_later_than`, so that it can catch a mistake there.
+fn rank(opinion: Opinion) -> (Int, Str) { (opinion.revision, opinion.group else "") }
 
 // What a sorter says about a find. With no group it's a withdrawal, and with no revision it comes
 // after whatever they've said so far.
@@ -68,16 +73,23 @@ pub fn State.record(
       or @opinion_of(statement.find, other) == (old self).opinion_of(statement.find, other)
   }
 
-  // A higher revision is accepted unless there's no room for the find, and a lower one never is.
-  spec held = (old self).opinion_of(statement.find, sorter)?.revision else 0
+  // **Latest.** It's refused just when there's no room for the find, or the sorter's opinion
+  // outranks it. So the winner of a tie is accepted, and so is a repeat.
+  spec held = (old self).opinion_of(statement.find, sorter)
+  spec number = statement.revision else (held?.revision else 0) + 1
   spec has_room = (old @finds).size() < max_finds or (old @finds).has(statement.find)
-  claim if has_room and (statement.revision is none or (statement.revision else 0) > held) {
-    succeeds
+  spec is_outranked = statement.revision is some(given)
+    and held is some(opinion)
+    and outranks(opinion, Opinion { revision: given, group: statement.group })
+  claim if not has_room {
+    fails Refusal.full
+  } else if is_outranked {
+    fails Refusal.superseded
+  } else {
+    succeeds and result == number
   }
 
-  claim if succeeds {
-    result >= held and result == (statement.revision else held + 1)
-  }
+  claim if fails { identical(self, old self) }
 
   if @finds.size() >= max_finds and not @finds.has(statement.find) { fail Refusal.full }
   var find = @finds.get(statement.find) else Find()

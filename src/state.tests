@@ -21,3 +21,13 @@ test "no change can drop an opinion, or put an earlier one in its place" {
     _ = state.record("ana", withdrawal, family(), 10)
   })
 }
+
+test "no change can put the loser of a tie in the winner's place" {
+  (group, is_fair) =
+    each<(Name?, Bool)>(("snapper", true), ("pipi", true), ("mussel", false), (none, false))
+  expect is_fair == is_allowed(state => {
+    var find = Find()
+    _ = find.record("ana", Opinion { revision: 2, group })
+    state.finds.put("f1", find)
+  })
+}
