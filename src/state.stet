@@ -1,4 +1,6 @@
 // The stored data, and the rule that every change to it has to follow.
+part proofs/any_order
+
 import server/saved_state
 import server/store
 import ./agreement { has_enough_support }
