@@ -68,7 +68,7 @@ pub fn agreed_group(opinions: [Lineage], quorum: Quorum) -> List<Name> {
 // ## Proofs
 
 // An opinion contradicts a group if their lineages differ at some level that both of them reach.
-spec fn contradicts(opinion: [Name], group: [Name]) -> Bool {
+pub spec fn contradicts(opinion: [Name], group: [Name]) -> Bool {
   any level in 0..min(opinion.size, group.size) { opinion[level] != group[level] }
 }
 

@@ -44,6 +44,11 @@ pub fn Find.record(edit self, sorter: Str, opinion: Opinion) -> Bool {
     other == sorter or @opinions.get(other) == (old @opinions).get(other)
   }
 
+  // This form lets a proof count the opinions before and after.
+  claim if result {
+    @opinions.entry_list() == map_with_entry((old @opinions).entry_list(), sorter, opinion)
+  }
+
   if @opinions.get(sorter) is some(held) and held.is_later_than(opinion) { return false }
   @opinions[sorter] = opinion
   true
@@ -82,7 +87,7 @@ spec fn lineages_of(opinions: [Opinion], family: Tree) -> [Lineage] {
 }
 
 // The empty lineage is for opinions that `Find.lineages` skips or panics on.
-spec fn named_by(opinion: Opinion, family: Tree) -> Lineage {
+pub spec fn named_by(opinion: Opinion, family: Tree) -> Lineage {
   if opinion.group is some(group) and family.groups.get(group) is some(lineage) {
     lineage
   } else {

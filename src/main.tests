@@ -223,6 +223,21 @@ test "a find is rerouted as opinions change" {
   })
 }
 
+test "a sorter who falls back to a broad group stops opposing a species, and stops supporting it" {
+  with_server(() => {
+    log_in(["ana", "ben", "cam", "dee", "sue"])
+    identify(["ana", "ben"], "f1 mussel")
+    identify(["cam", "dee"], "f1 pipi")
+    expect send("sue", "SUBSCRIBE mussel") == "DISPUTE mussel f1 bivalve 0\nOK 0"
+
+    identify(["cam", "dee"], "f1 shellfish")
+    expect receive("sue") == "ENTER mussel f1 mussel 1\nSETTLE mussel f1 mussel 1"
+
+    identify(["ben"], "f1 bivalve")
+    expect receive("sue") == "LEAVE mussel f1 bivalve 0"
+  })
+}
+
 test "a specialist who comes late, even after a power failure, hears how things stand" {
   with_server(() => {
     log_in(["ana", "ben"])

@@ -1,5 +1,5 @@
 // The stored data, and the rule that every change to it has to follow.
-part proofs/any_order
+part proofs/any_order, proofs/broad_opinions
 
 import server/saved_state
 import server/store
@@ -75,6 +75,15 @@ pub fn State.record(
       or @opinion_of(statement.find, other) == (old self).opinion_of(statement.find, other)
   }
 
+  // This form lets a proof count the find's opinions before and after.
+  claim if succeeds {
+    @entries_of(statement.find)
+      == map_with_entry((old self).entries_of(statement.find), sorter, Opinion {
+        revision: result,
+        group: statement.group,
+      })
+  }
+
   // **Latest.** It's refused just when there's no room for the find, or the sorter's opinion
   // outranks it. So the winner of a tie is accepted, and so is a repeat.
   spec held = (old self).opinion_of(statement.find, sorter)
@@ -117,6 +126,10 @@ pub fn State.record(
 
 spec fn State.opinion_of(self, find: Name, sorter: Str) -> Opinion? {
   (try @finds.row(find)).opinions.get(sorter)
+}
+
+spec fn State.entries_of(self, find: Name) -> [MapEntry<Text, Opinion>] {
+  if @finds.row(find) is some(row) { row.opinions.entry_list() } else { [] }
 }
 
 spec fn State.finds_in_branch(self, subscription: Subscription, family: Tree) -> Int {
