@@ -1,14 +1,13 @@
 // The stored data, and the rule that every change to it has to follow.
-part proofs/any_order, proofs/broad_opinions
+part proofs/any_order, proofs/broad_opinions, proofs/counts
 
 import server/saved_state
 import server/store
-import ./agreement { has_enough_support }
 import ./finds { counted, Find, Opinion, outranks, Revision }
 import ./names { Name }
 import ./refusal { Refusal }
 import ./subscription { Change, Subscription }
-import ./tree { Tree }
+import ./tree { Lineage, Tree }
 
 const max_finds = 200_000
 
@@ -102,6 +101,34 @@ pub fn State.record(
 
   claim if fails { identical(self, old self) }
 
+  // **Notices.** It lists one change, which has the find's opinions as they were and as they are.
+  claim if succeeds {
+    @latest_change == old @latest_change + 1
+      and @changes.row(@latest_change) is some(change)
+      and change.find == statement.find
+      and change.before == (old self).counted_for(statement.find, family)
+      and change.after == @counted_for(statement.find, family)
+  }
+
+  // The earlier changes stay as they are, apart from the one that's now too old.
+  claim if succeeds {
+    every earlier in Int.min_value()..@latest_change {
+      identical(
+        @changes.row(earlier),
+        if earlier == @latest_change - backlog { none } else { (old @changes).row(earlier) },
+      )
+    }
+  }
+
+  // **Running count.** No count is put out of step, however far behind it is.
+  claim every subscription: Subscription {
+    every position: Int {
+      if (old self).accounts_for(subscription, position, family) {
+        @accounts_for(subscription, position, family)
+      }
+    }
+  }
+
   if @finds.size() >= max_finds and not @finds.has(statement.find) { fail Refusal.full }
   var find = @finds.get(statement.find) else Find()
   before = find.lineages(family)
@@ -132,28 +159,6 @@ spec fn State.entries_of(self, find: Name) -> [MapEntry<Text, Opinion>] {
   if @finds.row(find) is some(row) { row.opinions.entry_list() } else { [] }
 }
 
-spec fn State.finds_in_branch(self, subscription: Subscription, family: Tree) -> Int {
-  @finds.sum(
-    find => Int(has_enough_support(subscription.branch, counted(find, family), subscription.quorum))
-  )
-}
-
-// **Running count.** A count that equals the finds in its branch still does once a statement has
-// been recorded, and the subscription has followed the one change that this adds.
-pub fn count_stays_true(
-  edit state: State,
-  edit subscription: Subscription,
-  sorter: Str,
-  statement: Statement,
-  family: Tree,
-  backlog: Backlog,
-) {
-  claim if succeeds
-      and old subscription.count == (old state).finds_in_branch(old subscription, family) {
-    subscription.count == state.finds_in_branch(subscription, family)
-  }
-
-  next = state.latest_change + 1
-  _ = state.record(sorter, statement, family, backlog)
-  if state.changes.get(next) is some(change) { _ = subscription.follow(change) }
+spec fn State.counted_for(self, find: Name, family: Tree) -> [Lineage] {
+  if @finds.row(find) is some(row) { counted(row, family) } else { [] }
 }

@@ -60,3 +60,10 @@ pub fn Subscription.follow(edit self, change: Change) -> List<Event> {
 
   events
 }
+
+// ## Proofs
+
+// This is 1 if the find enters the branch, -1 if it leaves, and otherwise 0.
+pub spec fn Change.net_entries(self, branch: [Name], quorum: Int) -> Int {
+  Int(has_enough_support(branch, @after, quorum)) - Int(has_enough_support(branch, @before, quorum))
+}

@@ -4,7 +4,6 @@ part of state
 
 import ../agreement { contradicts, is_disputed, is_supported, Quorum }
 import ../finds { named_by }
-import ../tree { Lineage }
 
 // **Broad opinions.** A sorter who names `broad` can take a find out of a narrower group only by
 // ceasing to support that group themselves, and can't start a dispute over it. The find never

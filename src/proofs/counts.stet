@@ -1,0 +1,79 @@
+// The terms in which `State.record` and the feed state their claims about running counts.
+//
+// A feed only sees the state now and then. Each look leaves a count equal to the finds in its
+// branch, and each `State.record` until the next look keeps it accounted for.
+part of state
+
+import ../agreement { has_enough_support }
+
+pub spec fn State.finds_in_branch(self, branch: [Name], quorum: Int, family: Tree) -> Int {
+  @finds.sum(find => Int(has_enough_support(branch, counted(find, family), quorum)))
+}
+
+// Whether every change that came after `position` is still listed.
+pub spec fn State.has_changes_after(self, position: Int) -> Bool {
+  every number in position + 1..=@latest_change { @changes.row(number) is not none }
+}
+
+// The finds that enter a branch, less those that leave it, in the changes after `from` up to `to`.
+pub spec fn State.net_entries(self, branch: [Name], quorum: Int, from: Int, to: Int) -> Int {
+  decreases to - from
+
+  if to <= from { return 0 }
+  last = if @changes.row(to) is some(change) { change.net_entries(branch, quorum) } else { 0 }
+  @net_entries(branch, quorum, from, to - 1) + last
+}
+
+// Whether a subscription that has followed the changes up to `position` will have the right count
+// once it follows the rest. One that can't, as some are gone, has to be cut off.
+pub spec fn State.accounts_for(
+  self,
+  subscription: Subscription,
+  position: Int,
+  family: Tree,
+) -> Bool {
+  (branch, quorum) = (subscription.branch, subscription.quorum)
+  position <= @latest_change
+    and if @has_changes_after(position) {
+      subscription.count + @net_entries(branch, quorum, position, @latest_change)
+        == @finds_in_branch(branch, quorum, family)
+    }
+}
+
+// A count that has followed every change is accounted for just when it's right.
+pub proof fn State.accounts_for_a_true_count(self, subscription: Subscription, family: Tree) {
+  claim @accounts_for(subscription, @latest_change, family)
+    == (subscription.count == @finds_in_branch(subscription.branch, subscription.quorum, family))
+}
+
+// ## For a listing, which goes through the finds one at a time
+
+pub spec fn rows_in_branch(
+  rows: SpecMap<Name, Find>,
+  branch: [Name],
+  quorum: Int,
+  family: Tree,
+) -> Int {
+  rows.entry_list().sum(it => Int(has_enough_support(branch, counted(it.value, family), quorum)))
+}
+
+pub proof fn one_row_less(
+  rows: SpecMap<Name, Find>,
+  label: Name,
+  branch: [Name],
+  quorum: Int,
+  family: Tree,
+) {
+  claim if rows.get(label) is some(find) {
+    rows_in_branch(rows.without(label), branch, quorum, family)
+      == rows_in_branch(rows, branch, quorum, family)
+        - Int(has_enough_support(branch, counted(find, family), quorum))
+  }
+}
+
+pub proof fn State.finds_are_counted_row_by_row(self, branch: [Name], quorum: Int, family: Tree) {
+  claim @finds_in_branch(branch, quorum, family)
+    == rows_in_branch(@finds.contents(), branch, quorum, family)
+
+  unfold @finds.sum(find => Int(has_enough_support(branch, counted(find, family), quorum)))
+}
