@@ -1,4 +1,4 @@
-// The stored data, and the rule that every change to it has to follow.
+// The stored data, and the rules that every change to it has to follow.
 part proofs/any_order, proofs/broad_opinions, proofs/counts
 
 import server/saved_state
@@ -35,6 +35,16 @@ pub State is saved_state.Stored {
     kept_opinions =
       tx.keeps_rule("an opinion gives way only to a later one from its sorter", nothing_is_lost)
     proved require kept_opinions
+
+    // An edit that wasn't listed would leave the specialists' counts wrong for good.
+    edits_are_listed = after.finds.all_changes(before.finds, (label, _, _) => {
+      after.latest_change > before.latest_change
+        and after.changes.read(after.latest_change, change => change.find == label) == true
+    })
+
+    kept_listed =
+      tx.keeps_rule("a find that's edited is listed as the latest change", edits_are_listed)
+    proved require kept_listed
   }
 }
 

@@ -1,22 +1,25 @@
 import ./samples { family }
 
-// Returns whether the rule allows this edit, starting from Ana's second opinion of f1.
-fn is_allowed(make_edit: fn(edit State) fails Refusal) -> Bool {
+const lost = "an opinion gives way only to a later one from its sorter"
+const unlisted = "a find that's edited is listed as the latest change"
+
+// Returns the first rule that this edit breaks, starting from Ana's second opinion of f1.
+fn rule_broken_by(make_edit: fn(edit State) fails Refusal) -> Text? {
   var before = State {}
   _ = before.record("ana", Statement { find: "f1", group: "pipi", revision: 2 }, family(), 10)
 
   var after = copy before, tx = saved_state.fake_tx("", Moment.epoch())
   make_edit(edit after)
   saved_state.run_rules(before, after, edit tx)
-  tx.broken_rule is none
+  "{try tx.broken_rule}"
 }
 
 test "no change can drop an opinion, or put an earlier one in its place" {
   withdrawal = Statement { find: "f1", group: none, revision: none }
-  expect is_allowed(state => _ = state.record("ana", withdrawal, family(), 10))
-  expect not is_allowed(state => state.finds.remove("f1"))
-  expect not is_allowed(state => state.finds.put("f1", Find()))
-  expect not is_allowed(state => {
+  expect rule_broken_by(state => _ = state.record("ana", withdrawal, family(), 10)) is none
+  expect rule_broken_by(state => state.finds.remove("f1")) == lost
+  expect rule_broken_by(state => state.finds.put("f1", Find())) == lost
+  expect lost == rule_broken_by(state => {
     state.finds.remove("f1")
     _ = state.record("ana", withdrawal, family(), 10)
   })
@@ -25,9 +28,20 @@ test "no change can drop an opinion, or put an earlier one in its place" {
 test "no change can put the loser of a tie in the winner's place" {
   (group, is_fair) =
     each<(Name?, Bool)>(("snapper", true), ("pipi", true), ("mussel", false), (none, false))
-  expect is_fair == is_allowed(state => {
-    var find = Find()
-    _ = find.record("ana", Opinion { revision: 2, group })
+  broken = rule_broken_by(state => {
+    state.finds.remove("f1")
+    _ = state.record("ana", Statement { find: "f1", group, revision: 2 }, family(), 10)
+  })
+
+  expect if is_fair { broken is none } else { broken == lost }
+}
+
+test "no change can edit a find without the specialists being told" {
+  var find = Find()
+  _ = find.record("ana", Opinion { revision: 3, group: "mussel" })
+  expect rule_broken_by(state => state.finds.put(each<Name>("f1", "f2"), find)) == unlisted
+  expect unlisted == rule_broken_by(state => {
+    _ = state.record("ana", Statement { find: "f3", group: "fish", revision: 1 }, family(), 10)
     state.finds.put("f1", find)
   })
 }
