@@ -3,10 +3,11 @@ import error
 import net
 import server/listener
 import server/rules
+import server/saved_state
 import ./agreement { agreed_group }
 import ./feed { Feed, FellBehind }
-import ./finds { Opinion }
-import ./members { Member }
+import ./finds { Opinion, Revision }
+import ./members { Member, Members }
 import ./names { Name }
 import ./protocol { max_line_size }
 import ./refusal { Refusal }
@@ -23,6 +24,20 @@ pub const options: listener.Options = listener.Options {
 }
 
 pub fn handle_connection(edit connection: listener.Connection, site: Site) {
+  // **Nobody else.** An opinion is recorded only under the name of the sorter who logged in.
+  claim before State.record(_, sorter, _, _, _) {
+    any Members.log_in(_, _, _) returned member { member.is_sorter and member.name == sorter }
+  }
+
+  // Opinions and counts go by the same tree.
+  claim before State.record(_, _, _, family, _) { identical(family, site.tree) }
+  claim before Feed.subscribe(_, _, given, _, _) {
+    identical(given.tree, site.tree) and given.quorum == site.quorum
+  }
+
+  // A stranger is shown nothing that's saved.
+  claim before saved_state.Database<State>.state(_) { Members.log_in returned _ }
+
   connection.mark_idle()  // A shutdown doesn't wait for a connection that is between requests.
   first_line = connection.read_line(max_line_size)
   member = site.members.log_in(connection.socket, protocol.parse_login(first_line)) catch refusal {
@@ -96,6 +111,21 @@ fn list_groups(site: Site) -> Text {
 }
 
 fn publish(site: Site, member: Member, statement: Statement) -> Text fails Refusal {
+  // **Never lost.** The sorter gets an OK only after the store has said that the change is on disk.
+  claim if succeeds {
+    any saved_state.Database<State>.change<Revision>(_, _) returned revision {
+      result == "OK {revision}"
+    }
+  }
+
+  claim before State.record(_, sorter, recorded, family, _) {
+    member.is_sorter
+      and sorter == member.name
+      and recorded == statement
+      and identical(family, site.tree)
+      and if recorded.group is some(group) { family.groups.has(group) }
+  }
+
   if not member.is_sorter { fail Refusal.not_a_sorter }
   if statement.group is some(group) { site.check_group(group) }
   revision = database.change(
