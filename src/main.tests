@@ -2,10 +2,10 @@
 import sim
 import tasks
 import server/scenarios {
-  checkpoint, power_loss, program_is_running, run_command, send_sigterm, set_disk_fault, start,
-  wait, write_bytes, write_file,
+  checkpoint, close, kill, power_loss, program_is_running, run_command, send_sigterm,
+  set_disk_fault, start, wait, write_bytes, write_file,
 }
-import ./model { Group, Model, Said, Specialist, Tray }
+import ./model { Family, Group, Model, Said, Specialist, Tray }
 import ./samples
 
 with scenarios
@@ -307,9 +307,16 @@ test "a specialist who stops reading holds up nobody, and is cut off before miss
 type Sorter = ana | ben | cam | dee
 type Label = f1 | f2
 type SmallRevision = Int where 1 <= it <= 3
-type Step = say(Sorter, Label, Group?, SmallRevision?) | toggle(Group)
+type Links = List<(Group, Group)>
+type Ending = shutdown | crash | power_cut
 
-fn subscribe(edit specialist: Specialist, name: Str, branch: Group) {
+type Step =
+  | say(Sorter, Label, Group?, SmallRevision?)
+  | toggle(Group)
+  | restart(Ending, revised_tree: Links?, revised_quorum: SmallRevision?)
+
+// Returns the notices in the listing.
+fn subscribe(edit specialist: Specialist, name: Str, branch: Group) -> Text {
   specialist.trays[branch] = Tray {}
   answer = send(name, "SUBSCRIBE {branch.name}")
   (listing, rest) = answer.cut_text("OK ")
@@ -317,15 +324,45 @@ fn subscribe(edit specialist: Specialist, name: Str, branch: Group) {
   (count, later_notices) = (rest else panic("no reply")).cut('\n')
   expect count == "{specialist.trays[branch].inside.size}"
   specialist.hear(later_notices else "")
+  listing
 }
 
-fn ping(edit specialist: Specialist, name: Str) {
-  specialist.hear(send(name, "PING").strip_suffix("OK") else panic("no reply"))
+// Returns the notices that come before the reply.
+fn ping(edit specialist: Specialist, name: Str) -> Text {
+  answer = send(name, "PING")
+  notices = answer.strip_suffix("OK") else panic("no reply")
+  specialist.hear(notices)
+  notices
 }
 
-fn expect_up_to_date(edit specialist: Specialist, name: Str, rules: Model) {
-  ping(edit specialist, name)
-  for branch, tray in specialist.trays { expect tray == rules.tray(branch) }
+fn subscribe_as_modeled(edit specialist: Specialist, name: Str, branch: Group, rules: Model) {
+  for notice in subscribe(edit specialist, name, branch).lines() {
+    [_, _, find, agreed, _] = notice.words().list() else panic("that isn't a notice")
+    expect agreed == (rules.agreed(find)?.name else "-")
+  }
+
+  expect specialist.trays[branch] == rules.tray(branch)
+}
+
+// The opinions have gone from `before` to `rules`, for one find at most.
+fn expect_up_to_date(edit specialist: Specialist, name: Str, before: Model, rules: Model) {
+  heard = ping(edit specialist, name)
+  for branch, tray in specialist.trays {
+    expect tray == rules.tray(branch)
+    expect heard.lines().filter(notice => notice.words().get(1) == branch.name).join("\n")
+      == Label.all.flat_map(find => rules.notices(before, branch, find.name)).join("\n")
+  }
+}
+
+fn expect_shown(rules: Model, find: Str) {
+  latest = Sorter.all.filter_map(sorter => rules.latest(sorter.name, find))
+  lines = latest.map(said => "OPINION {said.sorter} {said.group?.name else "-"} {said.revision}\n")
+  expect send("ana", "SHOW {find}")
+    == if latest.is_empty() {
+      "ERR no_such_find"
+    } else {
+      "{lines.join("")}OK {rules.agreed(find)?.name else "-"}"
+    }
 }
 
 fn say(edit rules: Model, sorter: Str, find: Str, group: Group?, number: SmallRevision?) {
@@ -337,30 +374,71 @@ fn say(edit rules: Model, sorter: Str, find: Str, group: Group?, number: SmallRe
   reply = send(sorter, if number is none { command } else { "{command} {revision}" })
   expect reply
     == if rules.latest(sorter, find) == said { "OK {revision}" } else { "ERR superseded" }
-  expect send(sorter, "SHOW {find}").lines().last() == "OK {rules.agreed(find)?.name else "-"}"
+  expect_shown(rules, find)
 }
 
-// Sue follows every branch from the start, and Tom comes and goes.
-test "the broker agrees with the model" (quorum: SmallRevision, steps: List<Step>) {
-  with_server("--quorum {quorum}", () => {
-    log_in(["ana", "ben", "cam", "dee", "sue", "tom"])
-    var rules = Model { quorum }, sue = Specialist {}, tom = Specialist {}
-    for branch in Group.all { subscribe(edit sue, "sue", branch) }
+const everyone = "ana ben cam dee sue tom"
 
+fn stop(ending: Ending) {
+  match ending {
+    :shutdown => send_sigterm()
+    :crash => kill()
+    :power_cut => power_loss()
+  }
+
+  for name in everyone.words() { close(name) }
+}
+
+// Starts the broker again with the model's tree and quorum. Returns Sue, who follows every branch.
+fn start_as_modeled(rules: Model) -> Specialist {
+  write_file("tree.txt", rules.family.outline())
+  start("{arguments} --quorum {rules.quorum}".words().map(word => "{word}"))
+  log_in(everyone.words().list())
+
+  groups = rules.family.walk().map(((group, _)) => {
+    "GROUP {group.name} {rules.family.parents.get(group)?.name else "-"}\n"
+  })
+
+  expect send("sue", "TREE") == "{groups.join("")}OK"
+  for find in Label.all { expect_shown(rules, find.name) }
+
+  var sue = Specialist {}
+  for branch in Group.all { subscribe_as_modeled(edit sue, "sue", branch, rules) }
+  sue
+}
+
+// Sue follows every branch whenever the broker is running, and Tom comes and goes.
+fn expect_model_to_agree(family: Family, quorum: Int, steps: [Step]) {
+  with_server(() => {
+    var rules = Model { family, quorum }
+    var sue = start_as_modeled(rules), tom = Specialist {}
     for step in steps {
+      var before = copy rules
       match step {
         :say(sorter, find, group, number) => say(edit rules, sorter.name, find.name, group, number)
         :toggle(branch) if tom.trays.has(branch) => {
           expect send("tom", "UNSUBSCRIBE {branch.name}") == "OK"
           tom.trays.swap_remove(branch)
         }
-        :toggle(branch) => subscribe(edit tom, "tom", branch)
+        :toggle(branch) => subscribe_as_modeled(edit tom, "tom", branch, rules)
+        :restart(ending, revised_tree, revised_quorum) => {
+          if revised_tree is some(links) { rules.family = Family.of(links) }
+          rules.quorum = revised_quorum else rules.quorum
+          stop(ending)
+          sue = start_as_modeled(rules)
+          tom = Specialist {}
+          before = rules
+        }
       }
 
-      expect_up_to_date(edit sue, "sue", rules)
-      expect_up_to_date(edit tom, "tom", rules)
+      expect_up_to_date(edit sue, "sue", before, rules)
+      expect_up_to_date(edit tom, "tom", before, rules)
     }
   })
+}
+
+test "the broker agrees with the model" (links: Links?, quorum: SmallRevision, steps: List<Step>) {
+  expect_model_to_agree(links.map(it => Family.of(it)) else Family.sample(), quorum, steps)
 }
 
 // ## Races and failures
@@ -375,7 +453,7 @@ test "a specialist who subscribes while sorters are at work misses nothing, and 
       () => tasks.all(
         () => {
           wait(Duration.from_ms(Sim.below(8)))
-          subscribe(edit sue, "sue", :bivalve)
+          _ = subscribe(edit sue, "sue", :bivalve)
         },
         () => tasks.map(
           opinions,
@@ -384,7 +462,7 @@ test "a specialist who subscribes while sorters are at work misses nothing, and 
       ),
     )
 
-    ping(edit sue, "sue")
+    _ = ping(edit sue, "sue")
     expect sue.trays[:bivalve]
       == Tray { inside: Set.of(["f1", "f2"]), disputed: Set.of(["f1", "f2"]) }
   })

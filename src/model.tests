@@ -1,27 +1,54 @@
-// A slow, plain version of the rules for the tree in samples.tests, and a client that keeps track
-// of its notices. Neither calls any of the broker's code.
+// A slow, plain version of the rules, and a client that keeps track of its notices. Neither calls
+// any of the broker's code.
 
+// These are the names in samples.tests, but a Family can arrange them in any way.
 pub type Group = shellfish | bivalve | mussel | pipi | limpet | fish | snapper
 
-table parent(group: Group) -> Group? {
-  :shellfish or :fish => none
-  :bivalve or :limpet => :shellfish
-  :mussel or :pipi    => :bivalve
-  :snapper            => :fish
+// A group with no parent is at the top.
+pub data Family { parents: Map<Group, Group> = Map() }
+
+// Gives each group its parent in turn, unless that would put the group inside itself.
+pub fn Family.of(links: [(Group, Group)]) -> Family {
+  var family = Family {}
+  for (group, parent) in links {
+    if not family.is_within(parent, group) { family.parents[group] = parent }
+  }
+
+  family
 }
 
-fn is_within(group: Group, branch: Group) -> Bool {
-  group == branch or (parent(group) is some(above) and is_within(above, branch))
+pub fn Family.sample() -> Family {
+  Family.of([
+    (:bivalve, :shellfish),
+    (:mussel, :bivalve),
+    (:pipi, :bivalve),
+    (:limpet, :shellfish),
+    (:snapper, :fish),
+  ])
 }
 
-fn is_against(opinion: Group, group: Group) -> Bool {
-  not is_within(opinion, group) and not is_within(group, opinion)
+fn Family.is_within(self, group: Group, branch: Group) -> Bool {
+  group == branch or (@parents.get(group) is some(above) and @is_within(above, branch))
+}
+
+fn Family.is_against(self, opinion: Group, group: Group) -> Bool {
+  not @is_within(opinion, group) and not @is_within(group, opinion)
+}
+
+// The groups below `parent`, each before its own children, and how far down each one is.
+pub fn Family.walk(self, parent: Group? = none, depth: Int = 0) -> List<(Group, Int)> {
+  children = Group.all.filter(group => @parents.get(group) == parent)
+  children.flat_map(child => [(child, depth)] + @walk(child, depth + 1))
+}
+
+pub fn Family.outline(self) -> Text {
+  @walk().map(((group, depth)) => "{"  ".repeat(depth)}{group.name}\n").join("")
 }
 
 pub data Said { sorter: Text, find: Text, revision: Int, group: Group? }
 
 // Everything that was ever said, including what came too late to count.
-pub data Model { history: List<Said> = [], quorum: Int = 2 }
+pub data Model { history: List<Said> = [], family: Family = Family.sample(), quorum: Int = 2 }
 
 pub fn Model.latest(self, sorter: Str, find: Str) -> Said? {
   theirs = @history.filter(said => said.sorter == sorter and said.find == find)
@@ -37,11 +64,12 @@ fn Model.opinions(self, find: Str) -> List<Group> {
 pub fn Model.agreed(self, find: Str) -> Group? {
   opinions = @opinions(find)
   supported = Group.all.filter(group => {
-    support = opinions.count(opinion => is_within(opinion, group))
-    support >= @quorum and support >= 2 * opinions.count(opinion => is_against(opinion, group))
+    support = opinions.count(opinion => @family.is_within(opinion, group))
+    support >= @quorum
+      and support >= 2 * opinions.count(opinion => @family.is_against(opinion, group))
   })
 
-  supported.first_where(group => supported.all(other => is_within(group, other)))
+  supported.first_where(group => supported.all(other => @family.is_within(group, other)))
 }
 
 // The finds that are in a branch, and those that are disputed across its edge.
@@ -51,14 +79,31 @@ pub fn Model.tray(self, branch: Group) -> Tray {
   var tray = Tray {}
   for find in Set.of(@history.map(said => said.find)) {
     opinions = @opinions(find)
-    if @agreed(find) is some(group) and is_within(group, branch) { tray.inside.add(find) }
-    if opinions.any(opinion => is_within(opinion, branch))
-        and opinions.any(opinion => is_against(opinion, branch)) {
+    if @agreed(find) is some(group) and @family.is_within(group, branch) { tray.inside.add(find) }
+    if opinions.any(opinion => @family.is_within(opinion, branch))
+        and opinions.any(opinion => @family.is_against(opinion, branch)) {
       tray.disputed.add(find)
     }
   }
 
   tray
+}
+
+// What a branch's specialist hears about a find when the opinions go from `before` to these.
+pub fn Model.notices(self, before: Model, branch: Group, find: Str) -> List<Text> {
+  (was, now) = (before.tray(branch), @tray(branch))
+  var events = List<Text>()
+  if now.inside.has(find) != was.inside.has(find) {
+    events.push(if now.inside.has(find) { "ENTER" } else { "LEAVE" })
+  }
+
+  if now.disputed.has(find) != was.disputed.has(find) {
+    events.push(if now.disputed.has(find) { "DISPUTE" } else { "SETTLE" })
+  }
+
+  events.map(
+    event => "{event} {branch.name} {find} {@agreed(find)?.name else "-"} {now.inside.size}"
+  )
 }
 
 pub data Specialist { trays: Map<Group, Tray> = Map() }
