@@ -468,6 +468,111 @@ test "a specialist who subscribes while sorters are at work misses nothing, and 
   })
 }
 
+// Long labels make a listing of this many finds far more than a connection holds.
+const long_listing = 600
+
+fn long_label(number: Int) -> Text { "{number}".pad_start(200, '0') }
+
+// Has a sorter identify each of these finds.
+fn identify_all(sorter: Str, numbers: [Int], group: Str) {
+  for some_numbers in numbers.chunks(100) {
+    lines = some_numbers.map(number => "IDENTIFY {long_label(number)} {group}")
+    replies = send(sorter, lines.join("\n")).lines().count(reply => reply.starts_with("OK "))
+    expect replies == lines.size
+  }
+}
+
+// Sue follows bivalves, and then asks for the fish but doesn't read the listing.
+fn stall_a_listing() -> List<Text> {
+  log_in(["ana", "ben", "sue"])
+  identify_all("ana", List.filled_by(long_listing, i => i + 1), "snapper")
+  expect send("sue", "SUBSCRIBE bivalve") == "OK 0"
+  expect write_bytes("sue", "SUBSCRIBE fish\n", 0s).bytes().is_empty()
+  wait(1s)
+  List.filled_by(long_listing, i => "ENTER fish {long_label(i + 1)} snapper {i + 1}")
+}
+
+test "opinions that arrive in the middle of a long listing are told after it, once and in order" {
+  with_server("--quorum 1", () => {
+    listing = stall_a_listing()
+
+    // Each of these touches one find that the listing has passed, and one that it has yet to reach.
+    identify_all("ana", [1, 600], "pipi")
+    identify_all("ana", [0, 601], "fish")
+    identify_all("ben", [2, 599], "limpet")
+    identify_all("ana", [600, 1], "snapper")
+
+    later_notices = [
+      ("ENTER bivalve", 1, "pipi 1"),
+      ("LEAVE fish", 1, "pipi 599"),
+      ("ENTER bivalve", 600, "pipi 2"),
+      ("LEAVE fish", 600, "pipi 598"),
+      ("ENTER fish", 0, "fish 599"),
+      ("ENTER fish", 601, "fish 600"),
+      ("LEAVE fish", 2, "- 599"),
+      ("DISPUTE fish", 2, "- 599"),
+      ("LEAVE fish", 599, "- 598"),
+      ("DISPUTE fish", 599, "- 598"),
+      ("LEAVE bivalve", 600, "snapper 1"),
+      ("ENTER fish", 600, "snapper 599"),
+      ("LEAVE bivalve", 1, "snapper 0"),
+      ("ENTER fish", 1, "snapper 600"),
+    ].map(((event, number, rest)) => "{event} {long_label(number)} {rest}")
+    expect send("sue", "PING") == (listing + ["OK 600"] + later_notices + ["OK"]).join("\n")
+  })
+}
+
+// This also shows that the listing above really does stall.
+test "a listing that falls more than the backlog behind ends in a goodbye, and never a wrong count" {
+  changes = each(20, 21)
+  with_server("--quorum 1 --backlog 20", () => {
+    listing = stall_a_listing()
+    identify_all("ana", List.filled_by(changes, i => 600 - i), "limpet")
+
+    departures = List.filled_by(changes, i => "LEAVE fish {long_label(600 - i)} limpet {599 - i}")
+    ending: List<Text> = if changes <= 20 { departures } else { ["BYE behind"] }
+    expect receive("sue") == (listing + ["OK 600"] + ending).join("\n")
+  })
+}
+
+test "specialists who ask for long listings while sorters reroute the finds get the right trays" {
+  with_server("--quorum 1", () => {
+    log_in(["ana", "ben", "sue", "tom"])
+    identify_all("ana", List.filled_by(long_listing, i => i + 1), "snapper")
+
+    // Ana moves some finds out of the branch, and Ben disputes some and adds others.
+    moved = List.filled_by(10, i => 60 * i + 1)
+    disputed = List.filled_by(10, i => 600 - 60 * i)
+    added = [0, 601]
+    specialists = simulate(
+      only: [],
+      () => tasks.all(
+        () => tasks.map(["sue", "tom"], name => {
+          wait(Duration.from_ms(Sim.below(20)))
+          var specialist = Specialist {}
+          _ = subscribe(edit specialist, name, :fish)
+          specialist
+        }),
+        () => identify_all("ana", moved, "pipi"),
+        () => {
+          identify_all("ben", disputed, "limpet")
+          identify_all("ben", added, "fish")
+        },
+      ),
+    ).0
+
+    inside = List.filled_by(602, i => i).filter(i => not moved.has(i) and not disputed.has(i))
+    for index, name in ["sue", "tom"] {
+      var specialist = copy specialists[index]
+      _ = ping(edit specialist, name)
+      expect specialist.trays[:fish] == Tray {
+        inside: Set.of(inside.map(i => long_label(i))),
+        disputed: Set.of(disputed.map(i => long_label(i))),
+      }
+    }
+  })
+}
+
 test "nobody hears of an opinion that couldn't be saved" {
   with_server("--quorum 1", () => {
     log_in(["ana", "sue"])

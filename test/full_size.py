@@ -1,6 +1,7 @@
 #!/usr/bin/env python3
 # Fills the built broker with as many finds as it holds while specialists listen, kills it, and
-# checks that it comes back with the same counts. The test runner sets PROGRAM and PORT.
+# checks that it comes back with the same counts, and keeps them right for specialists who join while
+# finds are moving. The test runner sets PROGRAM and PORT.
 import os
 import socket
 import subprocess
@@ -95,6 +96,50 @@ def list_phylum():
     assert client.read() == f"OK {FINDS // PHYLA}"
 
 
+# Moves a fifth of a sorter's finds from phylum 3 to phylum 0, or from 0 to 3, and returns them.
+def reroute_share(sorter):
+    client = Client(f"s{sorter}")
+    finds = range(sorter, FINDS, SORTERS * 5)
+    client.send("\n".join(f"IDENTIFY f{n} p{3 - n % PHYLA}_level0" for n in finds))
+    for _ in finds:
+        assert client.read() == "OK 2"
+    return {f"f{n}" for n in finds}
+
+
+# Reads notices as far as the next reply, which it returns. Each has to be news, and counted right.
+def follow(client, tray):
+    while not (line := client.read()).startswith("OK"):
+        event, _, find, _, count = line.split()
+        assert event == ("LEAVE" if find in tray else "ENTER"), line
+        tray ^= {find}
+        assert int(count) == len(tray), line
+    return line
+
+
+def list_while_rerouting():
+    def join_late():
+        client, tray = Client("sue"), set()
+        client.send("SUBSCRIBE p3_level0")
+        assert follow(client, tray) == f"OK {len(tray)}"
+        return client, tray
+
+    with ThreadPoolExecutor(SORTERS) as pool:
+        listings, left, entered = [], [], []
+        for first in range(0, SORTERS, PHYLA):
+            if first % 40 == 0:
+                listings.append(pool.submit(join_late))
+            entered.append(pool.submit(reroute_share, first))
+            left.append(pool.submit(reroute_share, first + 3))
+
+    expected = {f"f{n}" for n in range(3, FINDS, PHYLA)}
+    expected = expected.difference(*(job.result() for job in left))
+    expected = expected.union(*(job.result() for job in entered))
+    for job in listings:
+        client, tray = job.result()
+        client.send("PING")
+        assert follow(client, tray) == "OK" and tray == expected
+
+
 # Every sorter names a different species of one genus.
 def quarrel():
     for sorter in range(SORTERS):
@@ -114,6 +159,7 @@ try:
     server.wait()
     server = timed("restarting", start)
     timed("listing a phylum", list_phylum)
+    timed("listings while finds are rerouted", list_while_rerouting)
     timed("a quarrel among all the sorters", quarrel)
     assert Client("sue").ask("SHOW " + "x" * 1_020) == "BYE too_long"
 
