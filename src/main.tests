@@ -2,8 +2,8 @@
 import sim
 import tasks
 import server/scenarios {
-  checkpoint, close, kill, power_loss, program_is_running, run_command, send_sigterm,
-  set_disk_fault, start, wait, write_bytes, write_file,
+  checkpoint, close, count_writes_containing, kill, power_loss, program_is_running, run_command,
+  send_sigterm, set_disk_fault, start, wait, write_bytes, write_file,
 }
 import ./model { Family, Group, Model, Said, Specialist, Tray }
 import ./samples
@@ -72,6 +72,35 @@ test "a stranger is turned away, and their later lines aren't run" {
       answer = write_bytes(line, "{line}\nLOGIN the-secret-token-of-ana\n", 1s)
       expect answer.bytes() == "ERR {reply}\n" and answer.is_closed()
     }
+  })
+}
+
+test "no token, right or wrong, is sent to anyone, logged or saved" {
+  with_server("--quorum 1", () => {
+    since = checkpoint()
+    log_in(["ana", "sue"])
+    expect send("sue", "SUBSCRIBE fish") == "OK 0"
+    expect send("ana", "IDENTIFY f1 snapper") == "OK 1"
+    expect send("sue", "SHOW f1") == "ENTER fish f1 snapper 1\nOPINION ana snapper 1\nOK snapper"
+
+    // A guess that's nearly right gets the same answer as any other.
+    for (line, reply) in [
+      ("LOGIN the-secret-token-of-an", "bad_token"),
+      ("LOGIN the-secret-token-of-anaa", "bad_token"),
+      ("LOGIN THE-SECRET-TOKEN-OF-ANA", "bad_token"),
+      ("LOGIN ana the-secret-token-of-ana", "login_first"),
+    ] {
+      expect send(line, line) == "ERR {reply}"
+    }
+
+    expect send("sue", "LOGIN the-secret-token-of-ana") == "ERR unknown_command"
+    expect send("sue", "IDENTIFY f1 pipi") == "ERR not_a_sorter"
+
+    set_disk_fault(:full)
+    expect send("ana", "IDENTIFY f2 snapper") == "ERR try_later"
+    expect since.was_logged("can't save an opinion") and count_writes_containing("snapper") > 0
+    expect since.places_reached("secret-token").is_empty()
+    expect count_writes_containing("secret-token") == 0
   })
 }
 
