@@ -60,7 +60,6 @@ pub fn Feed.catch_up(edit self, edit connection: Connection, state: State) {
   var batch = ""
   if not @subscriptions.is_empty() {
     for number in @position + 1..=state.latest_change {
-      invariant @position == old @position
       invariant @has_same_branches(old self)
       invariant every earlier in @position + 1..number { state.changes.row(earlier) is not none }
       invariant every group, it in @subscriptions {
