@@ -15,7 +15,11 @@ pub type Find { pub readonly opinions: Map<Text, Opinion> = Map() }
 
 pub Find is store.Row
 
-pub fn Find.new() -> Find { Find {} }
+pub fn Find.new() -> Find {
+  claim result.opinions.is_empty()
+
+  Find {}
+}
 
 // If a sorter gives two opinions one number, the name that sorts last wins. That's arbitrary, but
 // it doesn't depend on which of them arrived first.

@@ -56,6 +56,8 @@ pub fn parse(outline: Str) -> Tree fails BadTree {
 
 // The broker checks each group as it's named, and each saved one when it starts.
 pub fn Tree.lineage(self, group: Name) -> Lineage {
+  claim @groups.get(group) == result
+
   @groups.get(group) else panic("the group has been checked")
 }
 
