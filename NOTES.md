@@ -4,6 +4,7 @@
 - **How many opinions are "enough"?** Taken as a quorum (2, unless `--quorum` says otherwise), and at least twice as many as contradict the group. So two sorters outvote one, and three don't outvote two.
 - **When is a find "disputed across its edge"?** Taken as whenever one opinion is inside the branch and another contradicts the branch, whichever side is winning. A find can be in a branch and disputed at once.
 - **Is the "latest" opinion the last one made, or the last to arrive?** On an island's link they can differ. A sorter may number their opinions, and then the highest number counts whenever it arrives. Without numbers, the last to arrive counts.
+- **Does falling back to a broad group "count against" the species that the sorter named before?** Only their latest opinion counts, so they no longer support the species, and the find may leave it. That's taken as no worse than a withdrawal, and so not as counting against it.
 - **Who may speak as a sorter?** The spec has no sign-in, but each sorter has to count once. So everyone logs in with a token from the operator's file.
 
 ## Rules that must always hold
@@ -18,7 +19,6 @@
 ## Other rules
 - A find exists from the first time a sorter identifies or withdraws it, and is never removed. The broker holds 200,000, and then answers `ERR full` for new ones.
 - A name has at most 200 bytes and no invisible characters, and a line has at most 1,024 bytes. Names are sent back in lower case, and no two groups may share one.
-- A sorter who changes from a species to a broad group no longer supports the species, so the find may leave it.
 - If a sorter gives two opinions of a find the same revision, the group whose name sorts last counts, and a withdrawal loses to any group. Sending the opinion that already counts, with its revision, gets `OK` again.
 - A find that moves between groups inside a branch causes no notice for that branch.
 - When one opinion causes two notices for a branch, `ENTER` or `LEAVE` comes first.

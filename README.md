@@ -71,20 +71,33 @@ A *revision* numbers one sorter's opinions of one find, from 1 to 9 × 10^18, an
 
 ## What's proved
 
-- The agreed group is the most specific one with enough support, and a find is never in two branches that don't overlap.
-- A sorter's opinion of a find is replaced by one with a higher revision, and never by one with a lower. Recording it touches nobody else's.
-- Adding an opinion never takes a find out of the group that it names or any within that, and never starts a dispute over a narrower one.
-- Swapping two arrivals leaves a find with the same opinions, as long as each keeps its revision. The same opinions give the same agreed group and the same disputes.
-- A subscription that's given a change reports exactly the entering, leaving, disputing and settling that happened.
-- A running count that equals the finds in its branch still does after an opinion is recorded and the subscription follows that change. This takes the store library's word for how its tables work.
+The proofs take the store library's word for how its tables work, and that a change is on disk when it says so.
 
-Every save is also checked as it runs, and refused if it drops an opinion or puts an earlier one in its place.
+| Rule | What's proved | Where the proof stops |
+|-|-|-|
+| The tree | Each group's lineage is its parent's lineage and its own name. So comparing lineages, as the other proofs do, is the same as following parents. | That the parents match the outline's indentation is only tested. |
+| Most specific | The agreed group is the most specific one with enough support, and is in the tree. A find is counted in that group's branch and those above it, and in no others. | That `SHOW` and the notices name that group is only tested. |
+| Latest | A statement is refused as `superseded` just when the sorter's opinion has a higher revision, or the same one and a name that sorts later, and as `full` just when there's no room for a new find. Otherwise it becomes their opinion. A refusal changes nothing. | Reading the statement from the line is only tested. |
+| Nobody else | An opinion is recorded only under the name of the sorter who logged in on that connection, and touches no other opinion. A connection reads nothing that's saved until it has logged in. | That a token gives the right name and role is only tested. |
+| Broad opinions | Adding an opinion, or changing one, never takes a find out of the group that it names, and never starts a dispute over a narrower group. It takes the find out of a narrower group only if the sorter's earlier opinion was supporting that group. | |
+| Any order | The same numbered statements, in any order and with any repeats, leave each find with the same opinions. The same opinions give the same agreed group and the same disputes. | It leaves out a broker that fills up, and statements with no revision, which count in the order that they arrive. |
+| Notices | Each recorded statement is listed as one change, with the find's opinions before and after. A subscription that's given a change reports exactly the entering, leaving, disputing and settling that happened. | Putting those into words, and sending each once and in order, is only tested. |
+| Running count | A subscription's count starts as the finds in its branch. However many opinions are then recorded, it equals the finds in the branch again once its connection has caught up. If a change that it needs is no longer kept, the connection is cut off instead. | These are claims on each step: subscribing, recording, catching up and unsubscribing. That a connection takes those steps whenever it should, on states that the store gives it in order, is only tested. So is the number that's printed. |
+| Never lost | A sorter gets `OK` only after the store has saved the change. No save drops an opinion or replaces it with an earlier one, or with the loser of a tie. | Recovery after a crash or a disk failure is only tested. |
 
-The rest is only tested. That includes the count that a subscription starts with, that each connection is given every change once and in order, the wording of replies and notices, logging in, reading the tree, and that confirmed opinions survive crashes and disk failures. The tests compare the whole server with a plain model, and test/full_size.py runs it with 200 sorters and 200,000 finds.
+Two of these are also checked on every save, which is refused if it would lose an opinion, or would edit a find without listing the change.
+
+## What's tested
+
+- The whole server is compared with a plain model, reply by reply and notice by notice, on generated trees. Between steps it may be stopped, killed or lose power, and come back with another tree or quorum.
+- Opinions arrive in the middle of long listings, both in set orders and in races.
+- A save meets a crash, a power loss, a full disk or a failed sync at each of its steps.
+- No token is sent to anyone, logged or saved.
+- test/full_size.py runs the built broker with 200 sorters and 200,000 finds, and has specialists join while finds are being rerouted.
 
 ## The code
 
 - **agreement**, **finds** and **subscription** have the rules and their proofs, and never wait.
-- **state** has the saved opinions and the list of recent changes, which each connection's **feed** follows.
+- **state** has the saved opinions and the list of recent changes, which each connection's **feed** follows. Its longer proofs are in src/proofs/.
 - **talk** handles a connection, with **protocol**, **names** and **members** to check what it sends.
 - **main** reads the options and the **tree** into a **site**.
