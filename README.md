@@ -78,12 +78,12 @@ The proofs take the store library's word for how its tables work, and that a cha
 | The tree | Each group's lineage is its parent's lineage and its own name. So comparing lineages, as the other proofs do, is the same as following parents. | That the parents match the outline's indentation is only tested. |
 | Most specific | The agreed group is the most specific one with enough support, and is in the tree. A find is counted in that group's branch and those above it, and in no others. | That `SHOW` and the notices name that group is only tested. |
 | Latest | A statement is refused as `superseded` just when the sorter's opinion has a higher revision, or the same one and a name that sorts later, and as `full` just when there's no room for a new find. Otherwise it becomes their opinion. A refusal changes nothing. | Reading the statement from the line is only tested. |
-| Nobody else | An opinion is recorded only under the name of the sorter who logged in on that connection, and touches no other opinion. A connection reads nothing that's saved until it has logged in. | That a token gives the right name and role is only tested. |
+| Nobody else | An opinion is recorded only under the name of the sorter who logged in on that connection, and touches no other opinion. A connection doesn't fetch the saved opinions until it has logged in. | That a token gives the right name and role is only tested. |
 | Broad opinions | Adding an opinion, or changing one, never takes a find out of the group that it names, and never starts a dispute over a narrower group. It takes the find out of a narrower group only if the sorter's earlier opinion was supporting that group. | |
 | Any order | The same numbered statements, in any order and with any repeats, leave each find with the same opinions. The same opinions give the same agreed group and the same disputes. | It leaves out a broker that fills up, and statements with no revision, which count in the order that they arrive. |
 | Notices | Each recorded statement is listed as one change, with the find's opinions before and after. A subscription that's given a change reports exactly the entering, leaving, disputing and settling that happened. | Putting those into words, and sending each once and in order, is only tested. |
-| Running count | A subscription's count starts as the finds in its branch. However many opinions are then recorded, it equals the finds in the branch again once its connection has caught up. If a change that it needs is no longer kept, the connection is cut off instead. | These are claims on each step: subscribing, recording, catching up and unsubscribing. That a connection takes those steps whenever it should, on states that the store gives it in order, is only tested. So is the number that's printed. |
-| Never lost | A sorter gets `OK` only after the store has saved the change. No save drops an opinion or replaces it with an earlier one, or with the loser of a tie. | Recovery after a crash or a disk failure is only tested. |
+| Running count | A subscription's count starts as the finds in its branch. However many opinions are then recorded, it equals the finds in the branch again once its connection has caught up. If a change that it needs is no longer kept, catching up fails instead. | These are claims on each step: subscribing, recording, catching up and unsubscribing. That a connection takes those steps whenever it should, on states that the store gives it in order, is only tested. So are the number that's printed and the `BYE behind`. |
+| Never lost | The `OK` for a statement is made only after the store has saved the change, and has the revision that it returned. No save drops an opinion or replaces it with an earlier one, or with the loser of a tie. | Sending that reply, and recovery after a crash or a disk failure, are only tested. |
 
 Two of these are also checked on every save, which is refused if it would lose an opinion, or would edit a find without listing the change.
 

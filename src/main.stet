@@ -16,8 +16,9 @@ import ./state { Backlog, database }
 import ./talk
 import ./tree { Tree }
 
-// Only a connection can change what's saved, so the claims on its handler cover every save.
-claim never uses saved_state.Database.change except [talk.handle_connection]
+// Every save is made by `publish` for a connection, so the claims on those two cover them all.
+claim never uses saved_state.Database.change except [talk.publish]
+claim never uses talk.publish except [talk.handle_connection]
 
 data Options is cli.Cli {
   listen: net.Address,         // where sorters and specialists connect
