@@ -3,7 +3,7 @@ import sim
 import tasks
 import server/scenarios {
   checkpoint, close, count_writes_containing, kill, power_loss, program_is_running, run_command,
-  send_sigterm, set_disk_fault, start, wait, write_bytes, write_file,
+  send_sigterm, set_disk_fault, start, wait, write_bytes, write_bytes_until, write_file,
 }
 import ./model { Family, Group, Model, Said, Specialist, Tray }
 import ./samples
@@ -45,6 +45,16 @@ fn exchange(connection: Str, text: Str) -> Text {
 }
 
 fn send(connection: Str, line: Str) -> Text { exchange(connection, "{line}\n") }
+
+// Sends these lines, and reads on through any pause until each has its reply.
+fn send_and_await(connection: Str, lines: [Text]) -> Text {
+  answer = write_bytes_until(connection, "{lines.join("\n")}\n", 10s, so_far => {
+    text = so_far.bytes().utf8_lossy()
+    text.ends_with("\n") and text.count("OK") + text.count("ERR ") >= lines.size
+  })
+
+  answer.bytes().utf8_lossy().trim_end()
+}
 
 fn receive(connection: Str) -> Text { exchange(connection, "") }
 
@@ -347,7 +357,7 @@ type Step =
 // Returns the notices in the listing.
 fn subscribe(edit specialist: Specialist, name: Str, branch: Group) -> Text {
   specialist.trays[branch] = Tray {}
-  answer = send(name, "SUBSCRIBE {branch.name}")
+  answer = send_and_await(name, ["SUBSCRIBE {branch.name}"])
   (listing, rest) = answer.cut_text("OK ")
   specialist.hear(listing)
   (count, later_notices) = (rest else panic("no reply")).cut('\n')
@@ -506,7 +516,7 @@ fn long_label(number: Int) -> Text { "{number}".pad_start(200, '0') }
 fn identify_all(sorter: Str, numbers: [Int], group: Str) {
   for some_numbers in numbers.chunks(100) {
     lines = some_numbers.map(number => "IDENTIFY {long_label(number)} {group}")
-    replies = send(sorter, lines.join("\n")).lines().count(reply => reply.starts_with("OK "))
+    replies = send_and_await(sorter, lines).lines().count(reply => reply.starts_with("OK "))
     expect replies == lines.size
   }
 }
