@@ -626,12 +626,29 @@ test "nobody hears of an opinion that couldn't be saved" {
   })
 }
 
+test "an opinion that's still being saved isn't listed, and is announced once it's on disk" {
+  with_server("--quorum 1", () => {
+    log_in(["ana", "sue"])
+    set_disk_fault(:slow(5s))
+    expect send("ana", "IDENTIFY f1 snapper") == ""
+    close("ana")
+    expect send("sue", "SUBSCRIBE fish") == "OK 0"
+
+    set_disk_fault(:ok)
+    wait(10s)
+    expect send("sue", "PING") == "ENTER fish f1 snapper 1\nOK"
+  })
+}
+
 // This runs many times, with a crash, a power loss, a full disk or a failed sync at each step.
 test "whatever fails, an opinion that was confirmed or announced is kept" {
   with_server("--quorum 1", () => {
     log_in(["ana", "sue"])
     expect send("sue", "SUBSCRIBE fish") == "OK 0"
     reply = simulate(() => send("ana", "IDENTIFY f1 snapper"))
+
+    // If Ana got no reply, a slow disk may still be saving her opinion.
+    if reply.is_empty() { wait(10s) }
     heard = send("sue", "PING")
 
     log_in(["tom"])
