@@ -640,6 +640,28 @@ test "an opinion that's still being saved isn't listed, and is announced once it
   })
 }
 
+test "an upload that's interrupted has had each of its saved opinions confirmed" {
+  ending = each(Ending.shutdown, Ending.crash)
+  with_server("--quorum 1", () => {
+    log_in(["ana"])
+    set_disk_fault(:slow(200ms))
+    lines = List.filled_by(100, i => "IDENTIFY f{i} snapper\n")
+    expect write_bytes("ana", lines.join(""), 0s).bytes().is_empty()
+    wait(5s)
+    if ending is :shutdown { send_sigterm() } else { kill() }
+    confirmed = receive("ana").count("OK 1")
+
+    set_disk_fault(:ok)
+    start([])
+    log_in(["sue"])
+    saved = send("sue", "SUBSCRIBE fish").count("ENTER")
+
+    // Only the opinion that was being saved is in doubt.
+    expect 20 <= saved < 100
+    expect confirmed <= saved <= confirmed + 1
+  })
+}
+
 // This runs many times, with a crash, a power loss, a full disk or a failed sync at each step.
 test "whatever fails, an opinion that was confirmed or announced is kept" {
   with_server("--quorum 1", () => {
