@@ -662,6 +662,66 @@ test "an upload that's interrupted has had each of its saved opinions confirmed"
   })
 }
 
+type Request = identify | withdraw | subscribe | unsubscribe | show | tree | ping | typo
+
+table line_for(request: Request) -> Str {
+  :identify    => "IDENTIFY f1 snapper"
+  :withdraw    => "WITHDRAW f1"
+  :subscribe   => "SUBSCRIBE fish"
+  :unsubscribe => "UNSUBSCRIBE fish"
+  :show        => "SHOW f1"
+  :tree        => "TREE"
+  :ping        => "PING"
+  :typo        => "HELLO"
+}
+
+// How many replies and notices come before the `nth` statement, counting the login's reply.
+fn owed_before(nth: Int, requests: [Request]) -> (Int, Int) {
+  var statements = 0, notices = 0, is_subscribed = false, is_fish = false
+  for index, request in requests {
+    if request is :identify | :withdraw {
+      statements += 1
+      if statements == nth { return (index + 1, notices) }
+      notices += Int(is_subscribed and is_fish != (request is :identify))
+      is_fish = request is :identify
+    } else if request is :subscribe | :unsubscribe {
+      notices += Int(request is :subscribe and not is_subscribed and is_fish)
+      is_subscribed = request is :subscribe
+    }
+  }
+
+  panic("more was saved than was sent")
+}
+
+type Seconds = Int where 1 <= it <= 20
+
+test "whenever the broker crashes, a sorter has heard all that came before their last save" (
+  requests: List<Request>,
+  uptime: Seconds,
+) {
+  with_server("--quorum 1", () => {
+    set_disk_fault(:slow(700ms), optional: true)
+    lines = ["LOGIN the-secret-token-of-ana"] + requests.map(request => line_for(request))
+
+    // Ana reads as she goes, since a crash may reset her connection and discard what's unread.
+    answer = write_bytes_until("ana", "{lines.join("\n")}\n", 1s * uptime, _ => false)
+    kill()
+    heard = answer.bytes().utf8_lossy() + receive("ana")
+
+    // Each statement that was saved has raised the revision by one.
+    set_disk_fault(:ok)
+    start([])
+    log_in(["sue"])
+    if send("sue", "SHOW f1").words().get(3)?.to_int() is some(saves) {
+      (replies, notices) = owed_before(saves, requests)
+      expect heard.count("OK") + heard.count("ERR ") >= replies
+      expect heard.count("ENTER") + heard.count("LEAVE") >= notices
+    } else {
+      expect not requests.any(request => request is :identify | :withdraw)
+    }
+  })
+}
+
 // This runs many times, with a crash, a power loss, a full disk or a failed sync at each step.
 test "whatever fails, an opinion that was confirmed or announced is kept" {
   with_server("--quorum 1", () => {
