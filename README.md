@@ -52,6 +52,8 @@ A find's *agreed group* is the most specific one whose support reaches the quoru
 
 Each command is a line of UTF-8. Its reply ends with a line that begins with `OK` or `ERR`. A find or a group is named by one word, in which capitals make no difference, and `-` in a reply means no group.
 
+A client may send many commands without waiting, and each reply is sent as soon as it's ready. It has to read while it sends a large upload, and stay connected until the last reply, since the broker runs no more commands once it can't send one.
+
 | Command | Reply |
 |-|-|
 | `LOGIN token` | `OK name role`. This comes first, and if it's refused the connection is closed. |
@@ -92,6 +94,7 @@ Two of these are also checked on every save, which is refused if it would lose a
 - The whole server is compared with a plain model, reply by reply and notice by notice, on generated trees. Between steps it may be stopped, killed or lose power, and come back with another tree or quorum.
 - Opinions arrive in the middle of long listings, both in set orders and in races.
 - A save meets a crash, a power loss, a full disk or a failed sync at each of its steps.
+- A crash in the middle of an upload takes no reply or notice that came before the last save.
 - No token is sent to anyone, logged or saved.
 - test/full_size.py runs the built broker with 200 sorters and 200,000 finds, and has specialists join while finds are being rerouted.
 
@@ -99,5 +102,5 @@ Two of these are also checked on every save, which is refused if it would lose a
 
 - **agreement**, **finds** and **subscription** have the rules and their proofs, and never wait.
 - **state** has the saved opinions and the list of recent changes, which each connection's **feed** follows. Its longer proofs are in src/proofs/.
-- **talk** handles a connection, with **protocol**, **names** and **members** to check what it sends.
+- **talk** handles a connection, with **protocol**, **names** and **members** to check what it sends, and **wire** to write to it.
 - **main** reads the options and the **tree** into a **site**.

@@ -10,6 +10,7 @@ import ./site { Site }
 import ./state { database, one_row_less, rows_in_branch, State }
 import ./subscription { Change, Subscription }
 import ./tree { Lineage, name_of, Tree }
+import ./wire
 
 // Notices are sent in batches of about this many bytes.
 const batch_size = 16 << 10
@@ -74,7 +75,7 @@ pub fn Feed.catch_up(edit self, edit connection: Connection, state: State) {
     }
   }
 
-  if not batch.is_empty() { connection.send(batch) }
+  if not batch.is_empty() { wire.send(edit connection, batch) }
   @position = state.latest_change
 }
 
@@ -148,7 +149,7 @@ fn list_branch(
     pace(edit connection, edit batch)
   }
 
-  connection.send(batch)
+  wire.send(edit connection, batch)
   subscription
 }
 
@@ -188,7 +189,7 @@ fn add_notices(edit batch: Text, edit subscription: Subscription, change: Change
 // Sends the batch if it's full, and gives the other connections their turn.
 fn pace(edit connection: Connection, edit batch: Text) {
   if batch.size >= batch_size {
-    connection.send(batch)
+    wire.send(edit connection, batch)
     batch.clear()
   }
 

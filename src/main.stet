@@ -15,10 +15,14 @@ import ./site { Site }
 import ./state { Backlog, database }
 import ./talk
 import ./tree { Tree }
+import ./wire
 
 // Every save is made by `publish` for a connection, so the claims on those two cover them all.
 claim never uses saved_state.Database.change except [talk.publish]
 claim never uses talk.publish except [talk.handle_connection]
+
+// No reply or notice is held back for a later one.
+claim never uses listener.Connection.send except [wire.send]
 
 data Options is cli.Cli {
   listen: net.Address,         // where sorters and specialists connect

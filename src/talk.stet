@@ -14,6 +14,7 @@ import ./refusal { Refusal }
 import ./site { Site }
 import ./state { database, State, Statement }
 import ./tree { name_of }
+import ./wire
 
 pub const options: listener.Options = listener.Options {
   idle_timeout: 30s,  // This is the time to log in.
@@ -42,15 +43,16 @@ pub fn handle_connection(edit connection: listener.Connection, site: Site) {
   first_line = connection.read_line(max_line_size)
   member = site.members.log_in(connection.socket, protocol.parse_login(first_line)) catch refusal {
     // The client may be speaking another protocol, so its later lines mustn't be read.
-    return connection.send("ERR {refusal.name}\n")
+    return wire.send(edit connection, "ERR {refusal.name}\n")
   }
 
-  connection.send("OK {member.name} {if member.is_sorter { "sorter" } else { "specialist" }}\n")
+  role = if member.is_sorter { "sorter" } else { "specialist" }
+  wire.send(edit connection, "OK {member.name} {role}\n")
 
   // A specialist may only listen. TCP keepalive drops one whose link has died.
   connection.idle_timeout = forever
   serve_member(edit connection, site, member) catch FellBehind {} {
-    connection.send("BYE behind\n")
+    wire.send(edit connection, "BYE behind\n")
   }
 }
 
@@ -62,7 +64,7 @@ fn serve_member(edit connection: listener.Connection, site: Site, member: Member
       "ERR {refusal.name}"
     }
 
-    connection.send("{reply}\n")
+    wire.send(edit connection, "{reply}\n")
   }
 }
 
