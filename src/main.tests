@@ -179,6 +179,15 @@ test "only each sorter's latest opinion counts, however they spell the find" {
   })
 }
 
+test "a label that's pasted with an invisible character doesn't become another find" {
+  with_server(() => {
+    log_in(["ana"])
+    for hidden in ["\u{fffc}", "\u{2800}", "\u{fff9}", "\u{16fe4}", "\u{1d159}"] {
+      expect send("ana", "IDENTIFY f1{hidden} mussel") == "ERR bad_arguments"
+    }
+  })
+}
+
 test "an opinion that was held up on an old connection doesn't undo a later one" {
   with_server(() => {
     log_in(["ana"])
