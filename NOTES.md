@@ -18,7 +18,7 @@
 
 ## Other rules
 - A find exists from the first time a sorter identifies or withdraws it, and is never removed. The broker holds 200,000, and then answers `ERR full` for new ones.
-- A name has at most 200 bytes and no invisible characters, and a line has at most 1,024 bytes. Names are sent back in lower case, and no two groups may share one.
+- A name has at most 200 bytes, and only Unicode's letters, marks, numbers, punctuation and symbols, none of them invisible. A line has at most 1,024 bytes. Names are sent back with their case folded, so `Maße` is `masse`, and no two groups may share one.
 - If a sorter gives two opinions of a find the same revision, the group whose name sorts last counts, and a withdrawal loses to any group. Sending the opinion that already counts, with its revision, gets `OK` again.
 - A find that moves between groups inside a branch causes no notice for that branch.
 - When one opinion causes two notices for a branch, `ENTER` or `LEAVE` comes first.

@@ -7,9 +7,12 @@ const max_name_size = 200
 // A name is one word of the protocol, in which "-" stands for no name.
 pub type Name = Text where 1 <= it.size <= max_name_size
 
+// Unicode counts these as printable, but they're drawn as nothing.
+const blanks = ['\u{2800}', '\u{fffc}', '\u{16fe4}', '\u{1d159}']
+
 // A label that's pasted with one of these would look like another find's, and split its opinions.
 fn is_invisible(c: Char) -> Bool {
-  c.is_space() or c.is_unsafe_to_print() or unicode.is_default_ignorable(c)
+  not unicode.is_printable(c) or c.is_space() or unicode.is_default_ignorable(c) or blanks.has(c)
 }
 
 pub fn parse(word: Str) -> Name? {
