@@ -85,7 +85,7 @@ The proofs take the store library's word for how its tables work, and that a cha
 | Any order | The same numbered statements, in any order and with any repeats, leave each find with the same opinions. The same opinions give the same agreed group and the same disputes. | It leaves out a broker that fills up, and statements with no revision, which count in the order that they arrive. |
 | Notices | Each recorded statement is listed as one change, with the find's opinions before and after. A subscription that's given a change reports exactly the entering, leaving, disputing and settling that happened. | Putting those into words, and sending each once and in order, is only tested. |
 | Running count | A subscription's count starts as the finds in its branch. However many opinions are then recorded, it equals the finds in the branch again once its connection has caught up. If a change that it needs is no longer kept, catching up fails instead. | These are claims on each step: subscribing, recording, catching up and unsubscribing. That a connection takes those steps whenever it should, on states that the store gives it in order, is only tested. So are the number that's printed and the `BYE behind`. |
-| Never lost | The `OK` for a statement is made only after the store has saved the change, and has the revision that it returned. No save drops an opinion or replaces it with an earlier one, or with the loser of a tie. | Sending that reply, and recovery after a crash or a disk failure, are only tested. |
+| Never lost | The `OK` for a statement is made only after the statement has been recorded and the store has saved the change, and has the revision that was recorded. No save drops an opinion or replaces it with an earlier one, or with the loser of a tie. | Sending that reply, and recovery after a crash or a disk failure, are only tested. |
 
 Two of these are also checked on every save, which is refused if it would lose an opinion, or would edit a find without listing the change.
 

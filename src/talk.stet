@@ -120,6 +120,11 @@ fn publish(site: Site, member: Member, statement: Statement) -> Text fails Refus
     }
   }
 
+  // That change recorded the statement, so a refusal can't be passed off as an OK.
+  claim if succeeds {
+    any State.record(_, _, _, _, _) returned revision { result == "OK {revision}" }
+  }
+
   claim before State.record(_, sorter, recorded, family, _) {
     member.is_sorter
       and sorter == member.name
