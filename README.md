@@ -17,7 +17,7 @@ A broker that routes excavated shells and bones by the sorters' current agreemen
 | `--tree FILE` | One group on each line, indented with spaces under the group that it's in. `#` begins a comment. |
 | `--members FILE` | One person on each line: a name, 1 for a sorter or 0 for a specialist, and a token. Make real tokens with `openssl rand -hex 16`. |
 | `--quorum N` | The fewest opinions that can place a find in a group. It's 2 by default. |
-| `--backlog N` | How many changes a subscriber may fall behind before being cut off. It's 100,000 by default. |
+| `--backlog N` | How many changes a subscriber may fall behind before being cut off. It's 100,000 by default. Each change takes about 20 bytes of memory for each opinion of its find, so lower this if many sorters see every find. |
 | `--data DIR` | Where opinions are saved. It's `data` by default. |
 
 The connection isn't encrypted, so have distant specialists come through an SSH tunnel, a VPN or a TLS proxy.
@@ -67,7 +67,7 @@ A client may send many commands without waiting, and each reply is sent as soon 
 
 A notice is `EVENT branch find agreed-group count`. The event is `ENTER`, `LEAVE`, `DISPUTE` or `SETTLE`, which ends a dispute. The count is the finds now in the branch. Subscriptions end with their connection, so after reconnecting, subscribe again and start from nothing.
 
-A *revision* numbers one sorter's opinions of one find, from 1 to 9 × 10^18, and the highest counts whenever it arrives. A program on a poor link should send one, such as the time, so that it can safely send again. Without one, an opinion gets the next number.
+A *revision* numbers one sorter's opinions of one find, and the highest counts whenever it arrives. A sorter may give any from 1 to 9 × 10^18. A program on a poor link should send one, such as the time, so that it can safely send again. Without one, an opinion gets the next number when the broker comes to it, even if that's past the limit.
 
 `ERR` is followed by a word from [src/refusal.stet](src/refusal.stet). After `ERR maybe_saved` or no reply, an opinion may or may not have been saved. If the broker ends a connection, it tries to send `BYE` and one of `behind`, `busy`, `shutdown`, `timeout` or `too_long`.
 
@@ -79,10 +79,10 @@ The proofs take the store library's word for how its tables work, and that a cha
 |-|-|-|
 | The tree | Each group's lineage is its parent's lineage and its own name. So comparing lineages, as the other proofs do, is the same as following parents. | That the parents match the outline's indentation is only tested. |
 | Most specific | The agreed group is the most specific one with enough support, and is in the tree. A find is counted in that group's branch and those above it, and in no others. | That `SHOW` and the notices name that group is only tested. |
-| Latest | A statement is refused as `superseded` just when the sorter's opinion has a higher revision, or the same one and a name that sorts later, and as `full` just when there's no room for a new find. Otherwise it becomes their opinion. A refusal changes nothing. | Reading the statement from the line is only tested. |
+| Latest | When a sorter's statement is recorded, it's refused as `superseded` just when the sorter's opinion has a higher revision, or the same one and a name that sorts later, and as `full` just when there's no room for a new find. Otherwise it becomes their opinion. Neither refusal changes anything. | Reading the statement from the line is only tested. So is that a good statement gets this far, and what happens when the disk fails. |
 | Nobody else | An opinion is recorded only under the name of the sorter who logged in on that connection, and touches no other opinion. A connection doesn't fetch the saved opinions until it has logged in. | That a token gives the right name and role is only tested. |
 | Broad opinions | Adding an opinion, or changing one, never takes a find out of the group that it names, and never starts a dispute over a narrower group. It takes the find out of a narrower group only if the sorter's earlier opinion was supporting that group. | |
-| Any order | The same numbered statements, in any order and with any repeats, leave each find with the same opinions. The same opinions give the same agreed group and the same disputes. | It leaves out a broker that fills up, and statements with no revision, which count in the order that they arrive. |
+| Any order | The same numbered statements, in any order and with any repeats, leave each find with the same opinions. The same opinions give the same agreed group and the same disputes. | It leaves out a broker that fills up, and statements with no revision, which count in the order that the broker comes to them. |
 | Notices | Each recorded statement is listed as one change, with the find's opinions before and after. A subscription that's given a change reports exactly the entering, leaving, disputing and settling that happened. | Putting those into words, and sending each once and in order, is only tested. |
 | Running count | A subscription's count starts as the finds in its branch. However many opinions are then recorded, it equals the finds in the branch again once its connection has caught up. If a change that it needs is no longer kept, catching up fails instead. | These are claims on each step: subscribing, recording, catching up and unsubscribing. That a connection takes those steps whenever it should, on states that the store gives it in order, is only tested. So are the number that's printed and the `BYE behind`. |
 | Never lost | The `OK` for a statement is made only after the statement has been recorded and the store has saved the change, and has the revision that was recorded. No save drops an opinion or replaces it with an earlier one, or with the loser of a tie. | Sending that reply, and recovery after a crash or a disk failure, are only tested. |
