@@ -9,7 +9,7 @@
 - **Who may speak as a sorter?** The spec has no sign-in, but each sorter has to count once. So everyone logs in with a token from the operator's file.
 - **Should the opinions of someone who's no longer a sorter count?** They do, since they belong to the name in the members file. So renaming a sorter, even from `ana` to `Ana`, lets them count twice and make a quorum alone. The broker could instead ignore such opinions, or refuse to start. To be rid of them today, log in as a sorter under the old name and withdraw each one.
 - **Should a mistaken find be removable?** None is, even once every opinion is withdrawn. So one sorter's runaway script can use up all 200,000 places for good.
-- **Should the backlog give way when memory is short?** It doesn't, and it's kept even with no subscribers. With 200 sorters on every find it filled a 256 MB limit by itself. Every statement then gets `ERR try_later` until a restart, and a lower `--backlog` prevents it.
+- **Should the backlog give way when memory is short?** It doesn't, and it's kept even with no subscribers. With 200 sorters on every find it filled a 256 MB limit by itself. Nearly every statement then gets `ERR try_later` until a restart, and a lower `--backlog` prevents it.
 
 ## Rules that must always hold
 1. A find goes to the most specific group that enough opinions support.
