@@ -65,6 +65,19 @@ fn log_in(people: [Str]) {
   }
 }
 
+type Ending = shutdown | crash | power_cut
+
+// Stops the server, and closes these people's connections.
+fn stop(ending: Ending, people: [Str]) {
+  match ending {
+    :shutdown => send_sigterm()
+    :crash => kill()
+    :power_cut => power_loss()
+  }
+
+  for name in people { close(name) }
+}
+
 // ## Logging in
 
 test "a sorter may publish, and a specialist may not" {
@@ -239,6 +252,98 @@ test "a restart weighs the saved opinions by the new tree and quorum" {
   })
 }
 
+// ## Changing the members
+
+const first_team = """
+  ana 1 the-secret-token-of-ana
+  ben 1 the-secret-token-of-ben
+  sue 0 the-secret-token-of-sue
+  """
+
+// The same file with another name on Ana's line. She keeps her token.
+fn with_ana_as(name: Str) -> Text { first_team.replace("ana 1", "{name} 1") }
+
+fn start_with(team: Str) {
+  write_file("members.txt", team)
+  start([])
+}
+
+// Returns why the server won't start with this team.
+fn complaint_about_team(team: Str) -> Text {
+  since = checkpoint()
+  start_with(team)
+  expect not program_is_running() and since.exit_codes().last() == 2
+  expect not since.output().contains("listening")
+  expect since.places_reached("secret-token").is_empty()
+  since.log_lines().join("\n")
+}
+
+fn asks_for(complaint: Str, sorter: Str, find: Str) -> Bool {
+  complaint.contains("no {sorter}, who has an opinion of {find}: put the name back")
+}
+
+test "a sorter who is renamed or removed stops the broker from starting, and nothing is lost" {
+  ending = each(Ending.all)
+  team = each(with_ana_as("Ana"), with_ana_as("ana_k"), first_team.replace("ana 1", "# ana 1"))
+  with_server(() => {
+    start_with(first_team)
+    log_in(["ana"])
+    expect send("ana", "IDENTIFY f1 mussel") == "OK 1"
+    stop(ending, ["ana"])
+    expect asks_for(complaint_about_team(team), "ana", "f1")
+
+    start_with(first_team)
+    log_in(["ana", "sue"])
+    expect send("sue", "SHOW f1") == "OPINION ana mussel 1\nOK -"
+    expect send("ana", "IDENTIFY f1 mussel") == "OK 2"
+    expect send("sue", "SUBSCRIBE bivalve") == "OK 0"
+  })
+}
+
+test "a sorter can be retired, and can be renamed once every opinion is withdrawn" {
+  with_server(() => {
+    start_with(first_team)
+    log_in(["ana", "ben"])
+    for revision in 1..=2 { expect send("ana", "IDENTIFY f1 mussel") == "OK {revision}" }
+    expect send("ben", "IDENTIFY f1 mussel") == "OK 1"
+
+    // Once she's retired she can't speak, and her opinion still counts.
+    stop(:shutdown, ["ana", "ben"])
+    start_with(first_team.replace("1 the-secret-token-of-ana", "0 a-new-secret-token-of-ana"))
+    expect send("old token", "LOGIN the-secret-token-of-ana") == "ERR bad_token"
+    expect send("ana", "LOGIN a-new-secret-token-of-ana") == "OK ana specialist"
+    expect send("ana", "WITHDRAW f1") == "ERR not_a_sorter"
+    log_in(["sue"])
+    expect send("sue", "SUBSCRIBE bivalve") == "ENTER bivalve f1 mussel 1\nOK 1"
+
+    // Withdrawing one opinion of two isn't enough.
+    stop(:shutdown, ["ana", "sue"])
+    start_with(first_team)
+    log_in(["ana"])
+    expect send("ana", "IDENTIFY f2 fish") == "OK 1"
+    expect send("ana", "WITHDRAW f1") == "OK 3"
+    stop(:shutdown, ["ana"])
+    expect asks_for(complaint_about_team(with_ana_as("Ana")), "ana", "f2")
+
+    start_with(first_team)
+    log_in(["ana"])
+    expect send("ana", "WITHDRAW f2") == "OK 2"
+    stop(:shutdown, ["ana"])
+    start_with(with_ana_as("Ana"))
+    expect send("ana", "LOGIN the-secret-token-of-ana") == "OK Ana sorter"
+    expect send("ana", "IDENTIFY f1 mussel") == "OK 1"
+    expect send("ana", "SHOW f1")
+      == "OPINION Ana mussel 1\nOPINION ana - 3\nOPINION ben mussel 1\nOK mussel"
+
+    // Someone who never spoke may go, and anyone may join.
+    start_with(
+      with_ana_as("Ana").replace("sue 0 the-secret-token-of-sue", "cy 1 the-secret-token-of-cy")
+    )
+    log_in(["cy"])
+    expect send("cy", "SUBSCRIBE mussel") == "ENTER mussel f1 mussel 1\nOK 1"
+  })
+}
+
 // ## Subscriptions
 
 // Has each sorter give this opinion, as in "f1 mussel".
@@ -356,7 +461,6 @@ type Sorter = ana | ben | cam | dee
 type Label = f1 | f2
 type SmallRevision = Int where 1 <= it <= 3
 type Links = List<(Group, Group)>
-type Ending = shutdown | crash | power_cut
 
 type Step =
   | say(Sorter, Label, Group?, SmallRevision?)
@@ -427,16 +531,6 @@ fn say(edit rules: Model, sorter: Str, find: Str, group: Group?, number: SmallRe
 
 const everyone = "ana ben cam dee sue tom"
 
-fn stop(ending: Ending) {
-  match ending {
-    :shutdown => send_sigterm()
-    :crash => kill()
-    :power_cut => power_loss()
-  }
-
-  for name in everyone.words() { close(name) }
-}
-
 // Starts the broker again with the model's tree and quorum. Returns Sue, who follows every branch.
 fn start_as_modeled(rules: Model) -> Specialist {
   write_file("tree.txt", rules.family.outline())
@@ -472,7 +566,7 @@ fn expect_model_to_agree(family: Family, quorum: Int, steps: [Step]) {
         :restart(ending, revised_tree, revised_quorum) => {
           if revised_tree is some(links) { rules.family = Family.of(links) }
           rules.quorum = revised_quorum else rules.quorum
-          stop(ending)
+          stop(ending, everyone.words().list())
           sue = start_as_modeled(rules)
           tom = Specialist {}
           before = rules
