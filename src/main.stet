@@ -12,7 +12,7 @@ import server/saved_state
 import ./agreement { Quorum }
 import ./members
 import ./site { Site }
-import ./state { Backlog, database }
+import ./state { Backlog, database, State }
 import ./talk
 import ./tree { Tree }
 import ./wire
@@ -20,6 +20,13 @@ import ./wire
 // Every save is made by `publish` for a connection, so the claims on those two cover them all.
 claim never uses saved_state.Database.change except [talk.publish]
 claim never uses talk.publish except [talk.handle_connection]
+
+// **Members only.** Nobody is served unless every saved opinion that counts is a member's.
+claim before serve(_, site) {
+  any check_saved_opinions(saved, _) returned _ { saved.counts_only(site.members.names) }
+}
+
+claim never uses talk.handle_connection except [serve]
 
 // No reply or notice is held back for a later one.
 claim never uses listener.Connection.send except [wire.send]
@@ -42,10 +49,10 @@ fn load_tree(file: Path) -> Tree {
 
 // The tree may have been revised since the last run. Ignoring an opinion would quietly reroute its
 // find, so the operator has to put its group back.
-fn check_saved_opinions(family: Tree) {
-  for row in database.state().finds.all() {
+fn check_saved_opinions(saved: State, site: Site) {
+  for row in saved.finds.all() {
     for sorter, opinion in row.value().opinions {
-      if opinion.group is some(group) and not family.groups.has(group) {
+      if opinion.group is some(group) and not site.tree.groups.has(group) {
         fail config.exit_error(2, "the tree has no {group}, which {sorter} named for {row.key()}")
       }
     }
@@ -78,7 +85,7 @@ fn main() {
 
   folder: Path = options.data?.path() else "data"
   with saved_state.Store = database.open_in(folder) {
-    check_saved_opinions(site.tree)
+    check_saved_opinions(database.state(), site)
     database.upkeep().run(() => serve(options.listen, site))
   }
 }

@@ -5,7 +5,7 @@ import server/scenarios {
   checkpoint, close, count_writes_containing, kill, power_loss, program_is_running, run_command,
   send_sigterm, set_disk_fault, start, wait, write_bytes, write_bytes_until, write_file,
 }
-import ./model { Family, Group, Model, Said, Specialist, Tray }
+import ./model { Family, Group, Listing, Model, Said, Sorter, Specialist, Team, Tray }
 import ./samples
 
 with scenarios
@@ -457,7 +457,6 @@ test "a specialist who stops reading holds up nobody, and is cut off before miss
 
 // ## Against the model
 
-type Sorter = ana | ben | cam | dee
 type Label = f1 | f2
 type SmallRevision = Int where 1 <= it <= 3
 type Links = List<(Group, Group)>
@@ -465,7 +464,12 @@ type Links = List<(Group, Group)>
 type Step =
   | say(Sorter, Label, Group?, SmallRevision?)
   | toggle(Group)
-  | restart(Ending, revised_tree: Links?, revised_quorum: SmallRevision?)
+  | restart(
+    Ending,
+    revised_tree: Links?,
+    revised_quorum: SmallRevision?,
+    relisted: (Sorter, Listing)?,
+  )
 
 // Returns the notices in the listing.
 fn subscribe(edit specialist: Specialist, name: Str, branch: Group) -> Text {
@@ -507,9 +511,9 @@ fn expect_up_to_date(edit specialist: Specialist, name: Str, before: Model, rule
 }
 
 fn expect_shown(rules: Model, find: Str) {
-  latest = Sorter.all.filter_map(sorter => rules.latest(sorter.name, find))
+  latest = rules.current(find)
   lines = latest.map(said => "OPINION {said.sorter} {said.group?.name else "-"} {said.revision}\n")
-  expect send("ana", "SHOW {find}")
+  expect send("val", "SHOW {find}")
     == if latest.is_empty() {
       "ERR no_such_find"
     } else {
@@ -517,25 +521,56 @@ fn expect_shown(rules: Model, find: Str) {
     }
 }
 
-fn say(edit rules: Model, sorter: Str, find: Str, group: Group?, number: SmallRevision?) {
+fn say(edit rules: Model, person: Sorter, find: Str, group: Group?, number: SmallRevision?) {
+  sorter = rules.team.name_of(person) else return
   revision = number else (rules.latest(sorter, find)?.revision else 0) + 1
   said = Said { sorter, find, revision, group }
-  rules.history.push(said)
 
   command = if group is some(named) { "IDENTIFY {find} {named.name}" } else { "WITHDRAW {find}" }
-  reply = send(sorter, if number is none { command } else { "{command} {revision}" })
-  expect reply
-    == if rules.latest(sorter, find) == said { "OK {revision}" } else { "ERR superseded" }
+  reply = send(person.name, if number is none { command } else { "{command} {revision}" })
+  if rules.team.listing(person) is :retired {
+    expect reply == "ERR not_a_sorter"
+  } else {
+    rules.history.push(said)
+    expect reply
+      == if rules.latest(sorter, find) == said { "OK {revision}" } else { "ERR superseded" }
+  }
+
   expect_shown(rules, find)
 }
 
-const everyone = "ana ben cam dee sue tom"
+// Val subscribes to nothing, so no notice comes between her replies.
+const specialists_on_file = "sue tom val"
 
-// Starts the broker again with the model's tree and quorum. Returns Sue, who follows every branch.
+fn everyone(team: Team) -> List<Str> {
+  sorters = Sorter.all.filter(person => team.listing(person) is not :removed)
+  sorters.map(person => person.name) + specialists_on_file.words().list()
+}
+
+fn file_for(team: Team) -> Text {
+  others = specialists_on_file.words().map(name => "{name} 0 the-secret-token-of-{name}")
+  (team.lines() + others).join("\n")
+}
+
+// The operator changes one line of the members file, and puts it back if the broker won't start.
+fn relist(edit rules: Model, person: Sorter, listing: Listing) {
+  var team = copy rules.team
+  team.listings[person] = listing
+  strays = rules.strays(team)
+  if strays.is_empty() {
+    rules.team = team
+  } else {
+    complaint = complaint_about_team(file_for(team))
+    expect strays.any(said => asks_for(complaint, said.sorter, said.find))
+  }
+}
+
+// Starts the broker again with the model's files and quorum. Returns Sue, who follows every branch.
 fn start_as_modeled(rules: Model) -> Specialist {
   write_file("tree.txt", rules.family.outline())
+  write_file("members.txt", file_for(rules.team))
   start("{arguments} --quorum {rules.quorum}".words().map(word => "{word}"))
-  log_in(everyone.words().list())
+  log_in(everyone(rules.team))
 
   groups = rules.family.walk().map(((group, _)) => {
     "GROUP {group.name} {rules.family.parents.get(group)?.name else "-"}\n"
@@ -557,16 +592,17 @@ fn expect_model_to_agree(family: Family, quorum: Int, steps: [Step]) {
     for step in steps {
       var before = copy rules
       match step {
-        :say(sorter, find, group, number) => say(edit rules, sorter.name, find.name, group, number)
+        :say(sorter, find, group, number) => say(edit rules, sorter, find.name, group, number)
         :toggle(branch) if tom.trays.has(branch) => {
           expect send("tom", "UNSUBSCRIBE {branch.name}") == "OK"
           tom.trays.swap_remove(branch)
         }
         :toggle(branch) => subscribe_as_modeled(edit tom, "tom", branch, rules)
-        :restart(ending, revised_tree, revised_quorum) => {
+        :restart(ending, revised_tree, revised_quorum, relisted) => {
           if revised_tree is some(links) { rules.family = Family.of(links) }
           rules.quorum = revised_quorum else rules.quorum
-          stop(ending, everyone.words().list())
+          stop(ending, everyone(rules.team))
+          if relisted is some((person, listing)) { relist(edit rules, person, listing) }
           sue = start_as_modeled(rules)
           tom = Specialist {}
           before = rules
@@ -581,6 +617,17 @@ fn expect_model_to_agree(family: Family, quorum: Int, steps: [Step]) {
 
 test "the broker agrees with the model" (links: Links?, quorum: SmallRevision, steps: List<Step>) {
   expect_model_to_agree(links.map(it => Family.of(it)) else Family.sample(), quorum, steps)
+}
+
+// The steps above seldom change the line of someone who has spoken, and here every round may.
+test "the broker agrees with the model while its members change" (
+  rounds: List<(Sorter, Label, Group?, Ending, Sorter, Listing)>,
+) {
+  steps = rounds.flat_map(((speaker, find, group, ending, person, listing)) => {
+    [Step.say(speaker, find, group, none), :restart(ending, none, none, (person, listing))]
+  })
+
+  expect_model_to_agree(Family.sample(), 2, steps)
 }
 
 // ## Races and failures

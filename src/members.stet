@@ -8,7 +8,7 @@ import ./refusal { Refusal }
 const specialist_role = 0
 const sorter_role = 1
 
-pub type Members { tokens: config.Tokens }
+pub type Members { tokens: config.Tokens, pub readonly names: Set<Text> }
 
 // Someone who has logged in. Only this module can make one.
 pub type Member { pub readonly name: Text, pub readonly is_sorter: Bool }
@@ -23,7 +23,7 @@ pub fn load(file: Path) -> Members {
     }
   }
 
-  Members { tokens }
+  Members { tokens, names: Set.of(tokens.names()) }
 }
 
 pub fn Members.log_in(self, socket: net.Conn, token: Str) -> Member fails Refusal {

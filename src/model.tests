@@ -45,20 +45,60 @@ pub fn Family.outline(self) -> Text {
   @walk().map(((group, depth)) => "{"  ".repeat(depth)}{group.name}\n").join("")
 }
 
+pub type Sorter = ana | ben | cam | dee
+
+// What the operator has done with a sorter's line in the members file.
+pub type Listing = unchanged | renamed | retired | removed
+
+pub data Team { listings: Map<Sorter, Listing> = Map() }
+
+pub fn Team.listing(self, person: Sorter) -> Listing { @listings.get(person) else :unchanged }
+
+pub fn Team.name_of(self, person: Sorter) -> Text? {
+  match @listing(person) {
+    :unchanged | :retired => person.name
+    :renamed => person.name.upper_ascii()
+    :removed => none
+  }
+}
+
+pub fn Team.has(self, name: Str) -> Bool { Sorter.all.any(person => @name_of(person) == name) }
+
+// Each person keeps their token, whatever they're called.
+pub fn Team.lines(self) -> List<Text> {
+  Sorter.all.filter_map(person => {
+    role = if @listing(person) is :retired { 0 } else { 1 }
+    "{try @name_of(person)} {role} the-secret-token-of-{person.name}"
+  })
+}
+
 pub data Said { sorter: Text, find: Text, revision: Int, group: Group? }
 
 // Everything that was ever said, including what came too late to count.
-pub data Model { history: List<Said> = [], family: Family = Family.sample(), quorum: Int = 2 }
+pub data Model {
+  history: List<Said> = [],
+  family: Family = Family.sample(),
+  quorum: Int = 2,
+  team: Team = Team {},
+}
 
 pub fn Model.latest(self, sorter: Str, find: Str) -> Said? {
   theirs = @history.filter(said => said.sorter == sorter and said.find == find)
   theirs.max_by(said => (said.revision, said.group?.name else ""))
 }
 
-fn Model.opinions(self, find: Str) -> List<Group> {
-  Set.of(@history.map(said => said.sorter))
-    .keys()
-    .filter_map(sorter => try @latest(sorter, find)?.group)
+// The latest that was said of a find under each name, in the order of the names.
+pub fn Model.current(self, find: Str) -> List<Said> {
+  Set.of(@history.map(said => said.sorter)).keys().sorted().filter_map(name => @latest(name, find))
+}
+
+fn Model.opinions(self, find: Str) -> List<Group> { @current(find).filter_map(said => said.group) }
+
+// The opinions that would count, though they belong to nobody in this team.
+pub fn Model.strays(self, team: Team) -> List<Said> {
+  @history.filter(said => {
+    @latest(said.sorter, said.find) == said and said.group is not none and not team.has(said.sorter)
+  })
 }
 
 pub fn Model.agreed(self, find: Str) -> Group? {

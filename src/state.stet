@@ -84,6 +84,11 @@ pub fn State.record(
       or @opinion_of(statement.find, other) == (old self).opinion_of(statement.find, other)
   }
 
+  // **Members only.** A member's statement never makes an outsider's opinion count.
+  claim every people: Set<Text> {
+    if (old self).counts_only(people) and people.has(sorter) { @counts_only(people) }
+  }
+
   // This form lets a proof count the find's opinions before and after.
   claim if succeeds {
     @entries_of(statement.find)
@@ -160,6 +165,15 @@ pub fn State.record(
 }
 
 // ## Proofs
+
+// Whether every opinion that names a group belongs to one of these people.
+pub spec fn State.counts_only(self, people: Set<Text>) -> Bool {
+  every label: Name {
+    every sorter: Text {
+      @opinion_of(label, sorter)?.group is none or people.has(sorter)
+    }
+  }
+}
 
 spec fn State.opinion_of(self, find: Name, sorter: Str) -> Opinion? {
   (try @finds.row(find)).opinions.get(sorter)
