@@ -47,9 +47,17 @@ fn load_tree(file: Path) -> Tree {
   }
 }
 
-// The tree may have been revised since the last run. Ignoring an opinion would quietly reroute its
-// find, so the operator has to put its group back.
+// The members and the tree may have been revised since the last run. Ignoring an opinion would
+// quietly reroute its find, so the operator has to put its sorter or its group back.
 fn check_saved_opinions(saved: State, site: Site) {
+  // A name that's gone may be someone who's now called something else, and would count twice.
+  if saved.find_outsider(site.members.names) is some((sorter, find)) {
+    fail config.exit_error(
+      2,
+      "the members file has no {sorter}, who has an opinion of {find}: put the name back",
+    )
+  }
+
   for row in saved.finds.all() {
     for sorter, opinion in row.value().opinions {
       if opinion.group is some(group) and not site.tree.groups.has(group) {

@@ -164,6 +164,24 @@ pub fn State.record(
   revision
 }
 
+// Looks for a sorter who isn't one of these people, and whose opinion of some find names a group.
+// Returns the sorter and the find.
+pub fn State.find_outsider(self, people: Set<Text>) -> (Text, Name)? {
+  // **Members only.** None is missed, and nobody is reported for a withdrawal.
+  claim match result {
+    some((sorter, find)) => not people.has(sorter) and @opinion_of(find, sorter)?.group is not none
+    none => @counts_only(people)
+  }
+
+  for row in @finds.all() {
+    for sorter, opinion in row.value().opinions {
+      if opinion.group is not none and not people.has(sorter) { return (sorter, row.key()) }
+    }
+  }
+
+  none
+}
+
 // ## Proofs
 
 // Whether every opinion that names a group belongs to one of these people.
