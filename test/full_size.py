@@ -1,16 +1,20 @@
 #!/usr/bin/env python3
 # Fills the built broker with as many finds as it holds while specialists listen, kills it, and
 # checks that it comes back with the same counts, and keeps them right for specialists who join while
-# finds are moving. The test runner sets PROGRAM and PORT.
+# finds are moving. Then it renames a sorter, which has to stop the broker from starting. The test
+# runner sets PROGRAM and PORT.
 import os
 import socket
 import subprocess
 import time
 from concurrent.futures import ThreadPoolExecutor
+from pathlib import Path
 
 FINDS = 200_000
 SORTERS = 200
 PORT = int(os.environ["PORT"])
+FLAGS = f"--listen 127.0.0.1:{PORT} --tree tree.txt --members members.txt --quorum 1"
+COMMAND = [os.environ["PROGRAM"], *FLAGS.split()]
 
 # Four phyla, each with 2,500 species that are twelve levels down.
 PHYLA, SPECIES, DEPTH = 4, 2_500, 12
@@ -25,13 +29,13 @@ def write_files():
                 print(" " * DEPTH + f"p{phylum}_species{species}", file=tree)
     with open("members.txt", "w") as members:
         print("sue 0 the-secret-token-of-sue", file=members)
+        print("zoe 1 the-secret-token-of-zoe", file=members)
         for sorter in range(SORTERS):
             print(f"s{sorter} 1 the-secret-token-of-s{sorter}", file=members)
 
 
 def start():
-    flags = f"--listen 127.0.0.1:{PORT} --tree tree.txt --members members.txt --quorum 1"
-    server = subprocess.Popen([os.environ["PROGRAM"], *flags.split()], stdout=subprocess.PIPE)
+    server = subprocess.Popen(COMMAND, stdout=subprocess.PIPE)
     assert server.stdout.readline().startswith(b"listening on"), "the broker didn't start"
     return server
 
@@ -149,6 +153,15 @@ def quarrel():
     assert [client.read() for _ in range(SORTERS + 1)][-1] == f"OK p2_level{DEPTH - 2}"
 
 
+def refuse_a_new_name():
+    members = Path("members.txt")
+    members.write_text(members.read_text().replace("zoe 1", "Zoe 1"))
+    ended = subprocess.run(COMMAND, capture_output=True, text=True, timeout=60)
+    assert (ended.returncode, ended.stdout) == (2, ""), ended
+    assert "no zoe, who has an opinion of f99999: put the name back" in ended.stderr, ended
+    assert "secret-token" not in ended.stderr
+
+
 write_files()
 server = start()
 try:
@@ -163,7 +176,10 @@ try:
     timed("a quarrel among all the sorters", quarrel)
     assert Client("sue").ask("SHOW " + "x" * 1_020) == "BYE too_long"
 
+    # Zoe's only opinion is of the find whose name sorts last.
+    assert Client("zoe").ask("IDENTIFY f99999 p0_level0") == "OK 1"
     server.terminate()
     assert server.wait(20) == 0, "the broker didn't stop cleanly"
+    timed("refusing a renamed sorter", refuse_a_new_name)
 finally:
     server.kill()
