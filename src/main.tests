@@ -300,6 +300,16 @@ test "a sorter who is renamed or removed stops the broker from starting, and not
   })
 }
 
+test "a missing sorter is reported even if their group is missing too" {
+  with_server(() => {
+    log_in(["ana"])
+    expect send("ana", "IDENTIFY f1 mussel") == "OK 1"
+    stop(:shutdown, ["ana"])
+    write_file("tree.txt", "fish\n")
+    expect asks_for(complaint_about_team(with_ana_as("Ana")), "ana", "f1")
+  })
+}
+
 test "a sorter can be retired, and can be renamed once every opinion is withdrawn" {
   with_server(() => {
     start_with(first_team)
