@@ -42,6 +42,14 @@ Each person connects with something like `nc 127.0.0.1 7000`. Here `>` is what t
     sue  LEAVE bivalve tp2-14 shellfish 0
     sue  DISPUTE bivalve tp2-14 shellfish 0
 
+## Changing the members
+
+Edit the members file, and restart the broker. Opinions belong to a name, and names are compared exactly, so `Ana` isn't `ana`. The broker won't start while a current opinion that names a group belongs to a name that isn't in the file. It exits with code 2 and changes no opinion, and standard error gives the name and one such find. Put the name back, with either role, and every answer is as it was.
+
+- **To retire a sorter,** keep their line, with role 0 and a new token. Their opinions go on counting.
+- **A name can be changed or removed only once its opinions are withdrawn.** Log in as a sorter under the old name, and `WITHDRAW` each one. `SHOW` still lists those withdrawals. A name that never spoke can be changed or removed at any time.
+- **Two names in the file are always taken as two people.** Someone who's given a second name while their first still has opinions can count twice.
+
 ## How a find is placed
 
 An opinion *supports* the group that it names, and each group above that. It's *against* a group that's neither above nor below the one it names. So "shellfish" is neither for nor against "mussel".
@@ -67,7 +75,7 @@ A client may send many commands without waiting, and each reply is sent as soon 
 
 A notice is `EVENT branch find agreed-group count`. The event is `ENTER`, `LEAVE`, `DISPUTE` or `SETTLE`, which ends a dispute. The count is the finds now in the branch. Subscriptions end with their connection, so after reconnecting, subscribe again and start from nothing.
 
-A *revision* numbers one sorter's opinions of one find, and the highest counts whenever it arrives. A sorter may give any from 1 to 9 × 10^18. A program on a poor link should send one, such as the time, so that it can safely send again. Without one, an opinion gets the next number when the broker comes to it, even if that's past the limit.
+A *revision* numbers one sorter's opinions of one find, and the highest counts whenever it arrives. A sorter may give any from 1 to 9 × 10^18. A program on a poor link should send one, such as the time, so that it can safely send again. Without one, an opinion gets the next number when the broker comes to it, even if that's past the limit. So without numbers, an upload that's still running can replace a correction that was sent on another connection, even after the correction got `OK`.
 
 `ERR` is followed by a word from [src/refusal.stet](src/refusal.stet). After `ERR maybe_saved` or no reply, an opinion may or may not have been saved. If the broker ends a connection, it tries to send `BYE` and one of `behind`, `busy`, `shutdown`, `timeout` or `too_long`.
 
@@ -81,6 +89,7 @@ The proofs take the store library's word for how its tables work, and that a cha
 | Most specific | The agreed group is the most specific one with enough support, and is in the tree. A find is counted in that group's branch and those above it, and in no others. | That `SHOW` and the notices name that group is only tested. |
 | Latest | When a sorter's statement is recorded, it's refused as `superseded` just when the sorter's opinion has a higher revision, or the same one and a name that sorts later, and as `full` just when there's no room for a new find. Otherwise it becomes their opinion. Neither refusal changes anything. | Reading the statement from the line is only tested. So is that a good statement gets this far, and what happens when the disk fails. |
 | Nobody else | An opinion is recorded only under the name of the sorter who logged in on that connection, and touches no other opinion. A connection doesn't fetch the saved opinions until it has logged in. | That a token gives the right name and role is only tested. |
+| Members only | The broker starts serving only after a check of the saved opinions in which every one that names a group belongs to a member. Recording a member's statement keeps that true. A sorter is reported as missing only if they aren't a member and their opinion of the reported find names a group. Nothing is recorded until the broker serves. | That the check is given all that was saved, that the members are the file's names, and that a token gives one of them, are only tested. So are the exit code, the message, and the answers once the name is put back. |
 | Broad opinions | Adding an opinion, or changing one, never takes a find out of the group that it names, and never starts a dispute over a narrower group. It takes the find out of a narrower group only if the sorter's earlier opinion was supporting that group. | |
 | Any order | The same numbered statements, in any order and with any repeats, leave each find with the same opinions. The same opinions give the same agreed group and the same disputes. | It leaves out a broker that fills up, and statements with no revision, which count in the order that the broker comes to them. |
 | Notices | Each recorded statement is listed as one change, with the find's opinions before and after. A subscription that's given a change reports exactly the entering, leaving, disputing and settling that happened. | Putting those into words, and sending each once and in order, is only tested. |
@@ -91,16 +100,16 @@ Two of these are also checked on every save, which is refused if it would lose a
 
 ## What's tested
 
-- The whole server is compared with a plain model, reply by reply and notice by notice, on generated trees. Between steps it may be stopped, killed or lose power, and come back with another tree or quorum.
+- The whole server is compared with a plain model, reply by reply and notice by notice, on generated trees. Between steps it may be stopped, killed or lose power, and come back with another tree or quorum, or with a sorter renamed, retired or removed.
 - Opinions arrive in the middle of long listings, both in set orders and in races.
 - A save meets a crash, a power loss, a full disk or a failed sync at each of its steps.
 - A crash in the middle of an upload takes no reply or notice that came before the last save.
 - No token is sent to anyone, logged or saved.
-- test/full_size.py runs the built broker with 200 sorters and 200,000 finds, and has specialists join while finds are being rerouted.
+- test/full_size.py runs the built broker with 200 sorters and 200,000 finds, has specialists join while finds are being rerouted, and then renames a sorter.
 
 ## The code
 
 - **agreement**, **finds** and **subscription** have the rules and their proofs, and never wait.
 - **state** has the saved opinions and the list of recent changes, which each connection's **feed** follows. Its longer proofs are in src/proofs/.
 - **talk** handles a connection, with **protocol**, **names** and **members** to check what it sends, and **wire** to write to it.
-- **main** reads the options and the **tree** into a **site**.
+- **main** reads the options and the **tree** into a **site**, and checks the saved opinions against it.

@@ -72,7 +72,7 @@ pub spec fn contradicts(opinion: [Name], group: [Name]) -> Bool {
   any level in 0..min(opinion.size, group.size) { opinion[level] != group[level] }
 }
 
-// The rule in NOTES.md.
+// The rule in README.md.
 pub spec fn has_enough_support(group: [Name], opinions: [Lineage], quorum: Int) -> Bool {
   within = opinions.count(opinion => opinion.starts_with(group))
   within >= quorum and within >= 2 * opinions.count(opinion => contradicts(opinion, group))
