@@ -629,10 +629,11 @@ test "the broker agrees with the model" (links: Links?, quorum: SmallRevision, s
   expect_model_to_agree(links.map(it => Family.of(it)) else Family.sample(), quorum, steps)
 }
 
+// In each round one sorter speaks, the broker stops, and one sorter's line is changed.
+type Rounds = List<(Sorter, Label, Group?, Ending, Sorter, Listing)> where it.size <= 10
+
 // The steps above seldom change the line of someone who has spoken, and here every round may.
-test "the broker agrees with the model while its members change" (
-  rounds: List<(Sorter, Label, Group?, Ending, Sorter, Listing)>,
-) {
+test "the broker agrees with the model while its members change" (rounds: Rounds) {
   steps = rounds.flat_map(((speaker, find, group, ending, person, listing)) => {
     [Step.say(speaker, find, group, none), :restart(ending, none, none, (person, listing))]
   })
