@@ -1,6 +1,5 @@
 // Sends one connection the notices for its subscriptions. Each connection reads the state's list of
 // changes at its own pace, so a slow one holds up nobody else.
-import tasks
 import server/listener { Connection, EndReason }
 import ./agreement { agreed_group, Quorum }
 import ./names { Name }
@@ -11,9 +10,6 @@ import ./state { database, one_row_less, rows_in_branch, State }
 import ./subscription { Change, Subscription }
 import ./tree { Lineage, name_of, Tree }
 import ./wire
-
-// Notices are sent in batches of about this many bytes.
-const batch_size = 16 << 10
 
 pub type Feed {
   subscriptions: Map<Name, Subscription> = Map(),
@@ -71,7 +67,7 @@ pub fn Feed.catch_up(edit self, edit connection: Connection, state: State) {
 
       change = state.changes.get(number) else fail FellBehind {}
       @follow(edit batch, change)
-      pace(edit connection, edit batch)
+      wire.pace(edit connection, edit batch)
     }
   }
 
@@ -146,7 +142,7 @@ fn list_branch(
 
     change = Change { find: row.key(), before: [], after: row.value().lineages(family) }
     add_notices(edit batch, edit subscription, change)
-    pace(edit connection, edit batch)
+    wire.pace(edit connection, edit batch)
   }
 
   wire.send(edit connection, batch)
@@ -184,16 +180,6 @@ fn add_notices(edit batch: Text, edit subscription: Subscription, change: Change
     batch.add("{event.name.upper_ascii()} {name_of(subscription.branch)} {change.find} ")
     batch.add("{name_of(agreed)} {subscription.count}\n")
   }
-}
-
-// Sends the batch if it's full, and gives the other connections their turn.
-fn pace(edit connection: Connection, edit batch: Text) {
-  if batch.size >= batch_size {
-    wire.send(edit connection, batch)
-    batch.clear()
-  }
-
-  if not tasks.yield_now() { fail EndReason.aborted }
 }
 
 // ## Proofs

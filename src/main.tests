@@ -465,6 +465,29 @@ test "a specialist who stops reading holds up nobody, and is cut off before miss
   })
 }
 
+// ## Second looks
+
+test "waiting finds are listed by how many have seen them, and then by the bytes of their labels" {
+  with_server(() => {
+    log_in(["ana", "ben", "cam", "sue"])
+    for label in ["\u{1f41a}", "\u{ff46}", "\u{c9}", "Z", "f2", "f10", "f1", "_", "b", "a"] {
+      identify(["ana"], "{label} mussel")
+    }
+
+    // A withdrawal counts as a look, and no find has had just two.
+    for sorter in ["ben", "cam"] { expect send(sorter, "WITHDRAW a") == "OK 1" }
+    identify(["ben", "cam"], "b shellfish")
+    expect send("cam", "WITHDRAW unseen") == "OK 1"
+
+    seen_once = ["_", "f1", "f10", "f2", "z", "\u{e9}", "\u{ff46}", "\u{1f41a}"]
+    listing = seen_once.map(label => "FIND {label} - -\n").join("") + "FIND a - -\n"
+    expect send("sue", "WAITING") == "{listing}FIND b shellfish -\nOK 10"
+    expect send("ana", "WAITING shellfish") == "{listing}OK 9"
+    expect send("sue", "WAITING fish") == "OK 0"
+    expect send("sue", "WAITING moa") == "ERR no_such_group"
+  })
+}
+
 // ## Against the model
 
 type Label = f1 | f2
@@ -474,6 +497,7 @@ type Links = List<(Group, Group)>
 type Step =
   | say(Sorter, Label, Group?, SmallRevision?)
   | toggle(Group)
+  | list(Group)
   | restart(
     Ending,
     revised_tree: Links?,
@@ -529,6 +553,13 @@ fn expect_shown(rules: Model, find: Str) {
     } else {
       "{lines.join("")}OK {rules.agreed(find)?.name else "-"}"
     }
+}
+
+fn with_branch(verb: Str, branch: Group?) -> Text { "{verb} {branch?.name else ""}" }
+
+fn expect_waiting(rules: Model, branch: Group?) {
+  lines = rules.waiting(branch).map(find => "FIND {find} {rules.agreed(find)?.name else "-"} -\n")
+  expect send("val", with_branch("WAITING", branch)) == "{lines.join("")}OK {lines.size}"
 }
 
 fn say(edit rules: Model, person: Sorter, find: Str, group: Group?, number: SmallRevision?) {
@@ -608,6 +639,7 @@ fn expect_model_to_agree(family: Family, quorum: Int, steps: [Step]) {
           tom.trays.swap_remove(branch)
         }
         :toggle(branch) => subscribe_as_modeled(edit tom, "tom", branch, rules)
+        :list(branch) => expect_waiting(rules, branch)
         :restart(ending, revised_tree, revised_quorum, relisted) => {
           if revised_tree is some(links) { rules.family = Family.of(links) }
           rules.quorum = revised_quorum else rules.quorum
@@ -621,6 +653,7 @@ fn expect_model_to_agree(family: Family, quorum: Int, steps: [Step]) {
 
       expect_up_to_date(edit sue, "sue", before, rules)
       expect_up_to_date(edit tom, "tom", before, rules)
+      expect_waiting(rules, none)
     }
   })
 }

@@ -112,6 +112,19 @@ pub fn Model.agreed(self, find: Str) -> Group? {
   supported.first_where(group => supported.all(other => @family.is_within(group, other)))
 }
 
+fn Model.is_waiting(self, find: Str, branch: Group) -> Bool {
+  @opinions(find).any(opinion => @family.is_within(opinion, branch))
+    and (@agreed(find) is not some(group) or (group != branch and @family.is_within(branch, group)))
+}
+
+// The finds that are waiting for a branch, or with none for any, in their order.
+pub fn Model.waiting(self, branch: Group?) -> List<Text> {
+  branches = Group.all.filter(group => branch is none or branch == group)
+  finds = Set.of(@history.map(said => said.find)).keys()
+  waiting = finds.filter(find => branches.any(group => @is_waiting(find, group)))
+  waiting.sorted_by(find => (@current(find).size, find.bytes))
+}
+
 // The finds that are in a branch, and those that are disputed across its edge.
 pub data Tray { inside: Set<Text> = Set(), disputed: Set<Text> = Set() }
 

@@ -15,6 +15,7 @@ pub type Command =
   | subscribe(group: Name)
   | unsubscribe(group: Name)
   | show(find: Name)
+  | waiting(branch: Name?)
   | tree
   | ping
 
@@ -35,6 +36,7 @@ pub fn parse_command(line: [u8]) -> Command fails Refusal {
     ("SUBSCRIBE", [group]) => :subscribe(parse_name(group))
     ("UNSUBSCRIBE", [group]) => :unsubscribe(parse_name(group))
     ("SHOW", [find]) => :show(parse_name(find))
+    ("WAITING", _) => :waiting(parse_branch(words[1..]))
     ("TREE", []) => :tree
     ("PING", []) => :ping
     ("IDENTIFY" | "WITHDRAW" | "SUBSCRIBE" | "UNSUBSCRIBE" | "SHOW" | "TREE" | "PING", _) =>
@@ -51,6 +53,14 @@ fn parse_statement(find: Str, group: Name?, rest: [Str]) -> Command fails Refusa
   }
 
   :publish(Statement { find: parse_name(find), group, revision })
+}
+
+fn parse_branch(words: [Str]) -> Name? fails Refusal {
+  match words {
+    [] => none
+    [group] => parse_name(group)
+    else => fail Refusal.bad_arguments
+  }
 }
 
 fn parse_name(word: Str) -> Name fails Refusal { names.parse(word) else fail Refusal.bad_arguments }

@@ -10,6 +10,12 @@ test "a revision is optional, and has to be in range" {
   expect parse_command("IDENTIFY f1 pipi {number}") fails :bad_arguments
 }
 
+test "a branch is optional" {
+  expect parse_command("waiting") == :waiting(none)
+  expect parse_command("WAITING Pipi") == :waiting("pipi")
+  expect parse_command("WAITING {each("-", "pipi fish")}") fails :bad_arguments
+}
+
 test "any line is read or refused" (rest: List<u8>) {
   line = concat([each("", "IDENTIFY ", "IDENTIFY f1 pipi ", "LOGIN "), rest])
   _ = parse_command(line) catch _ {}

@@ -11,6 +11,7 @@ import ./members { Member, Members }
 import ./names { Name }
 import ./protocol { max_line_size }
 import ./refusal { Refusal }
+import ./second_looks
 import ./site { Site }
 import ./state { database, State, Statement }
 import ./tree { name_of }
@@ -87,6 +88,7 @@ fn respond(
       "OK"
     }
     :show(find) => describe(site, state, find)
+    :waiting(group) => "OK {second_looks.list(edit connection, site, state, site.branch(group))}"
     :tree => list_groups(site)
     :ping => "OK"
   }
