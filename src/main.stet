@@ -10,7 +10,9 @@ import server/config
 import server/listener
 import server/saved_state
 import ./agreement { Quorum }
+import ./holds { Holds }
 import ./members
+import ./second_looks { Desk }
 import ./site { Site }
 import ./state { Backlog, database, State }
 import ./talk
@@ -92,7 +94,7 @@ fn main() {
   }
 
   folder: Path = options.data?.path() else "data"
-  with saved_state.Store = database.open_in(folder) {
+  with saved_state.Store = database.open_in(folder), Desk = Holds() {
     check_saved_opinions(database.state(), site)
     database.upkeep().run(() => serve(options.listen, site))
   }

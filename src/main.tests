@@ -488,6 +488,91 @@ test "waiting finds are listed by how many have seen them, and then by the bytes
   })
 }
 
+// Opens another connection for someone, under a name of its own.
+fn log_in_again(connection: Str, name: Str) {
+  expect send(connection, "LOGIN the-secret-token-of-{name}").starts_with("OK ")
+}
+
+const example_tree: [u8] = embed "../example/tree.txt"
+
+test "sorters work through the second looks of a small dig" {
+  with_server(() => {
+    write_file("tree.txt", example_tree.utf8_lossy())
+    start_with(members_file.replace("cam", "cy"))
+    log_in(["ana", "ben", "cy", "dee", "sue"])
+
+    // Finds wait, with the least seen first.
+    expect send("sue", "WAITING") == "OK 0"
+    expect send("cy", "NEXT") == "OK -"
+    for opinion in ["f2 mussel", "F10 perna_canaliculus", "f3 fish", "f1 mussel"] {
+      identify(["ana"], opinion)
+    }
+
+    identify(["ben"], "f1 limpet")
+    expect send("sue", "WAITING bivalve") == "FIND f10 - -\nFIND f2 - -\nFIND f1 shellfish -\nOK 3"
+    expect send("sue", "WAITING shellfish") == "FIND f10 - -\nFIND f2 - -\nOK 2"
+    expect send("sue", "WAITING")
+      == "FIND f10 - -\nFIND f2 - -\nFIND f3 - -\nFIND f1 shellfish -\nOK 4"
+
+    // Each goes to one connection, until that closes.
+    expect send("ana", "NEXT") == "OK -"
+    for _ in 0..2 { expect send("ben", "NEXT bivalve") == "OK f10" }
+    expect send("cy", "NEXT bivalve") == "OK f2"
+    expect send("dee", "NEXT bivalve") == "OK f1"
+    expect send("sue", "WAITING bivalve")
+      == "FIND f10 - ben\nFIND f2 - cy\nFIND f1 shellfish dee\nOK 3"
+    log_in_again("cy again", "cy")
+    expect send("cy again", "NEXT bivalve") == "OK -"
+    expect send("cy again", "NEXT") == "OK f3"
+    close("cy again")
+    expect send("sue", "WAITING fish") == "FIND f3 - -\nOK 1"
+
+    // The holder's opinion ends the hold, on any of their connections.
+    expect send("sue", "SUBSCRIBE bivalve") == "DISPUTE bivalve f1 shellfish 0\nOK 0"
+    log_in_again("ben again", "ben")
+    expect send("ben again", "IDENTIFY f10 mussel") == "OK 1"
+    expect receive("sue") == "ENTER bivalve f10 mussel 1"
+    expect send("ben", "RELEASE") == "ERR not_holding"
+    expect send("sue", "WAITING perna_canaliculus") == "FIND f10 mussel -\nOK 1"
+    expect send("sue", "WAITING mussel") == "FIND f2 - cy\nFIND f1 shellfish dee\nOK 2"
+
+    // A sorter passes by withdrawing.
+    expect send("cy", "WITHDRAW f2") == "OK 1"
+    expect send("cy", "NEXT bivalve") == "OK -"
+    expect send("ben", "NEXT bivalve") == "OK f2"
+    expect send("sue", "WAITING bivalve") == "FIND f1 shellfish dee\nFIND f2 - ben\nOK 2"
+
+    // A hold stops nobody, and outlasts the waiting.
+    expect send("cy", "IDENTIFY f1 mussel") == "OK 1"
+    expect receive("sue") == "ENTER bivalve f1 mussel 2"
+    expect send("sue", "WAITING limpet") == "OK 0"
+    expect send("dee", "RELEASE") == "OK"
+    expect send("dee", "RELEASE") == "ERR not_holding"
+
+    // A refusal changes no hold.
+    for line in ["NEXT", "NEXT nope", "RELEASE"] { expect send("sue", line) == "ERR not_a_sorter" }
+    for line in ["NEXT nope", "WAITING nope", "IDENTIFY f2 nope"] {
+      expect send("ben", line) == "ERR no_such_group"
+    }
+
+    for line in ["NEXT fish bird", "RELEASE f2"] {
+      for name in ["ben", "sue"] { expect send(name, line) == "ERR bad_arguments" }
+    }
+
+    expect send("ben", "waiting BIVALVE") == "FIND f2 - ben\nOK 1"
+
+    // A restart ends every hold, and the new quorum applies at once.
+    stop(:crash, ["cy", "dee", "sue"])
+    start("{arguments} --quorum 3".words().map(word => "{word}"))
+    log_in(["cy", "dee", "sue"])
+    expect send("sue", "WAITING")
+      == "FIND f3 - -\nFIND f10 - -\nFIND f2 - -\nFIND f1 shellfish -\nOK 4"
+    expect send("cy", "NEXT bivalve") == "OK f10"
+    expect send("cy", "NEXT") == "OK f3"
+    expect send("dee", "NEXT mussel") == "OK f10"
+  })
+}
+
 // ## Against the model
 
 type Label = f1 | f2

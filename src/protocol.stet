@@ -16,6 +16,8 @@ pub type Command =
   | unsubscribe(group: Name)
   | show(find: Name)
   | waiting(branch: Name?)
+  | next(branch: Name?)
+  | release
   | tree
   | ping
 
@@ -37,10 +39,13 @@ pub fn parse_command(line: [u8]) -> Command fails Refusal {
     ("UNSUBSCRIBE", [group]) => :unsubscribe(parse_name(group))
     ("SHOW", [find]) => :show(parse_name(find))
     ("WAITING", _) => :waiting(parse_branch(words[1..]))
+    ("NEXT", _) => :next(parse_branch(words[1..]))
+    ("RELEASE", []) => :release
     ("TREE", []) => :tree
     ("PING", []) => :ping
-    ("IDENTIFY" | "WITHDRAW" | "SUBSCRIBE" | "UNSUBSCRIBE" | "SHOW" | "TREE" | "PING", _) =>
+    ("IDENTIFY" | "WITHDRAW" | "SUBSCRIBE" | "UNSUBSCRIBE" | "SHOW", _) =>
       fail Refusal.bad_arguments
+    ("RELEASE" | "TREE" | "PING", _) => fail Refusal.bad_arguments
     else => fail Refusal.unknown_command
   }
 }

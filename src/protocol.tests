@@ -13,7 +13,9 @@ test "a revision is optional, and has to be in range" {
 test "a branch is optional" {
   expect parse_command("waiting") == :waiting(none)
   expect parse_command("WAITING Pipi") == :waiting("pipi")
-  expect parse_command("WAITING {each("-", "pipi fish")}") fails :bad_arguments
+  expect parse_command("next") == :next(none)
+  expect parse_command("NEXT Pipi") == :next("pipi")
+  expect parse_command("{each("WAITING", "NEXT")} {each("-", "pipi fish")}") fails :bad_arguments
 }
 
 test "any line is read or refused" (rest: List<u8>) {

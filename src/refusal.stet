@@ -9,6 +9,7 @@ pub type Refusal =
   | not_a_sorter
   | already_subscribed
   | not_subscribed
+  | not_holding
   | superseded   // The sorter has a later opinion of this find.
   | full         // There's no room for another find.
   | try_later    // Nothing was done.

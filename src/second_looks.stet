@@ -1,14 +1,52 @@
-// The commands with which people find out what needs another look.
+// Lists and hands out the finds that need another look.
 import server/listener { Connection }
 import ./agreement { agreed_group }
+import ./feed { Feed }
+import ./holds { Holder, Holds }
+import ./members { Member }
+import ./names { Name }
+import ./refusal { Refusal }
 import ./site { Site }
-import ./state { State }
-import ./tree { Lineage, name_of }
+import ./state { database, State }
+import ./tree { name_of }
 import ./waiting { is_waiting }
 import ./wire
 
+// A panic in a method that edits would end the broker, so the search is one that only reads.
+pub shared port Desk = Holds { join, snapshot, is_holding, choose, give, release }
+
+// A connection's place at the desk. However the connection ends, this ends its hold.
+pub unique type Seat { connection: Int } cleanup Desk.release(connection)
+
+pub fn Seat.new() -> Seat { Seat { connection: Desk.join() } }
+
+// Ends this connection's hold, and has it hold the first find that it can be given.
+//
+// This mustn't wait, or two connections could choose the same find. It reads the state afresh,
+// since the one that the command began with is out of date if its notices were slow to send.
+pub fn Seat.next(self, site: Site, member: Member, group: Name?) -> Name? fails Refusal {
+  if not member.is_sorter { fail Refusal.not_a_sorter }
+  branch = site.branch(group)
+  Desk.release(@connection)
+  label = try Desk.choose(member.name, branch, database.state(), site)
+  Desk.give(label, Holder { connection: @connection, sorter: member.name })
+  label
+}
+
+pub fn Seat.release(self, member: Member) fails Refusal {
+  if not member.is_sorter { fail Refusal.not_a_sorter }
+  if not Desk.is_holding(@connection, database.state()) { fail Refusal.not_holding }
+  Desk.release(@connection)
+}
+
 // Sends a line for each waiting find, and returns how many there are.
-pub fn list(edit connection: Connection, site: Site, state: State, branch: Lineage?) -> Int {
+pub fn list(edit connection: Connection, edit feed: Feed, site: Site, group: Name?) -> Int {
+  branch = site.branch(group)
+
+  // The opinions and the holds are of one moment, and the notices are brought up to it.
+  (state, holds) = (database.state(), Desk.snapshot())
+  feed.catch_up(edit connection, state)
+
   var count = 0, batch = ""
 
   // The table is in the order of its labels, so a pass for each number of sorters gives the whole
@@ -22,7 +60,9 @@ pub fn list(edit connection: Connection, site: Site, state: State, branch: Linea
       if seen_by == sorters {
         opinions = row.read(find => find.lineages(site.tree))
         if is_waiting(opinions, branch, site.quorum) {
-          batch.add("FIND {row.key()} {name_of(agreed_group(opinions, site.quorum))} -\n")
+          agreed = agreed_group(opinions, site.quorum)
+          holder = holds.holder_of(row.key(), state)
+          batch.add("FIND {row.key()} {name_of(agreed)} {holder?.sorter else "-"}\n")
           count += 1
         }
       }

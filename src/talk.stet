@@ -11,7 +11,7 @@ import ./members { Member, Members }
 import ./names { Name }
 import ./protocol { max_line_size }
 import ./refusal { Refusal }
-import ./second_looks
+import ./second_looks { Seat }
 import ./site { Site }
 import ./state { database, State, Statement }
 import ./tree { name_of }
@@ -59,9 +59,10 @@ pub fn handle_connection(edit connection: listener.Connection, site: Site) {
 
 fn serve_member(edit connection: listener.Connection, site: Site, member: Member) {
   var feed = Feed()
+  seat = Seat()
   loop {
     line = feed.read_line(edit connection)
-    reply = respond(edit connection, edit feed, site, member, line) catch Refusal(refusal) {
+    reply = respond(edit connection, edit feed, seat, site, member, line) catch Refusal(refusal) {
       "ERR {refusal.name}"
     }
 
@@ -72,6 +73,7 @@ fn serve_member(edit connection: listener.Connection, site: Site, member: Member
 fn respond(
   edit connection: listener.Connection,
   edit feed: Feed,
+  seat: Seat,
   site: Site,
   member: Member,
   line: [u8],
@@ -88,7 +90,12 @@ fn respond(
       "OK"
     }
     :show(find) => describe(site, state, find)
-    :waiting(group) => "OK {second_looks.list(edit connection, site, state, site.branch(group))}"
+    :waiting(group) => "OK {second_looks.list(edit connection, edit feed, site, group)}"
+    :next(group) => "OK {seat.next(site, member, group) else "-"}"
+    :release => {
+      seat.release(member)
+      "OK"
+    }
     :tree => list_groups(site)
     :ping => "OK"
   }
