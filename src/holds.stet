@@ -49,6 +49,7 @@ pub fn Holds.choose(self, sorter: Str, branch: Lineage?, state: State, site: Sit
     })
 
     if is_wanted and @holder_of(row.key(), state) is none {
+      if seen_by == 1 { return row.key() }  // No waiting find has been seen by fewer.
       first = row.key()
       fewest = seen_by
     }
