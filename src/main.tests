@@ -5,7 +5,7 @@ import server/scenarios {
   checkpoint, close, count_writes_containing, kill, power_loss, program_is_running, run_command,
   send_sigterm, set_disk_fault, start, wait, write_bytes, write_bytes_until, write_file,
 }
-import ./model { Family, Group, Listing, Model, Said, Sorter, Specialist, Team, Tray }
+import ./model { Family, Group, Link, Listing, Model, Said, Sorter, Specialist, Team, Tray }
 import ./samples
 
 with scenarios
@@ -583,6 +583,9 @@ type Step =
   | say(Sorter, Label, Group?, SmallRevision?)
   | toggle(Group)
   | list(Group)
+  | next(Link, Group?)
+  | release(Link)
+  | reconnect(Link)
   | restart(
     Ending,
     revised_tree: Links?,
@@ -643,8 +646,43 @@ fn expect_shown(rules: Model, find: Str) {
 fn with_branch(verb: Str, branch: Group?) -> Text { "{verb} {branch?.name else ""}" }
 
 fn expect_waiting(rules: Model, branch: Group?) {
-  lines = rules.waiting(branch).map(find => "FIND {find} {rules.agreed(find)?.name else "-"} -\n")
+  lines = rules.waiting(branch).map(find => {
+    "FIND {find} {rules.agreed(find)?.name else "-"} {rules.holder(find) else "-"}\n"
+  })
+
   expect send("val", with_branch("WAITING", branch)) == "{lines.join("")}OK {lines.size}"
+}
+
+fn connection_of(link: Link) -> Text {
+  link.person.name + if link.is_spare { " again" } else { "" }
+}
+
+fn ask_for_next(edit rules: Model, link: Link, branch: Group?) {
+  sorter = rules.team.name_of(link.person) else return
+  expect send(connection_of(link), with_branch("NEXT", branch))
+    == if rules.team.listing(link.person) is :retired {
+      "ERR not_a_sorter"
+    } else {
+      "OK {rules.next(link, sorter, branch) else "-"}"
+    }
+}
+
+fn release(edit rules: Model, link: Link) {
+  expect match rules.team.listing(link.person) {
+    :removed => true
+    :retired => send(connection_of(link), "RELEASE") == "ERR not_a_sorter"
+    :unchanged | :renamed => {
+      was_holding = rules.holds.swap_remove(link) is not none
+      send(connection_of(link), "RELEASE") == if was_holding { "OK" } else { "ERR not_holding" }
+    }
+  }
+}
+
+fn reconnect(edit rules: Model, link: Link) {
+  if rules.team.listing(link.person) is :removed { return }
+  close(connection_of(link))
+  rules.holds.swap_remove(link)
+  log_in_again(connection_of(link), link.person.name)
 }
 
 fn say(edit rules: Model, person: Sorter, find: Str, group: Group?, number: SmallRevision?) {
@@ -658,6 +696,7 @@ fn say(edit rules: Model, person: Sorter, find: Str, group: Group?, number: Smal
     expect reply == "ERR not_a_sorter"
   } else {
     rules.history.push(said)
+    rules.holds.retain((link, held) => link.person != person or held != find)
     expect reply
       == if rules.latest(sorter, find) == said { "OK {revision}" } else { "ERR superseded" }
   }
@@ -671,6 +710,11 @@ const specialists_on_file = "sue tom val"
 fn everyone(team: Team) -> List<Str> {
   sorters = Sorter.all.filter(person => team.listing(person) is not :removed)
   sorters.map(person => person.name) + specialists_on_file.words().list()
+}
+
+fn spare_links(team: Team) -> List<Link> {
+  sorters = Sorter.all.filter(person => team.listing(person) is not :removed)
+  sorters.map(person => Link { person, is_spare: true })
 }
 
 fn file_for(team: Team) -> Text {
@@ -697,6 +741,7 @@ fn start_as_modeled(rules: Model) -> Specialist {
   write_file("members.txt", file_for(rules.team))
   start("{arguments} --quorum {rules.quorum}".words().map(word => "{word}"))
   log_in(everyone(rules.team))
+  for link in spare_links(rules.team) { log_in_again(connection_of(link), link.person.name) }
 
   groups = rules.family.walk().map(((group, _)) => {
     "GROUP {group.name} {rules.family.parents.get(group)?.name else "-"}\n"
@@ -725,10 +770,15 @@ fn expect_model_to_agree(family: Family, quorum: Int, steps: [Step]) {
         }
         :toggle(branch) => subscribe_as_modeled(edit tom, "tom", branch, rules)
         :list(branch) => expect_waiting(rules, branch)
+        :next(link, branch) => ask_for_next(edit rules, link, branch)
+        :release(link) => release(edit rules, link)
+        :reconnect(link) => reconnect(edit rules, link)
         :restart(ending, revised_tree, revised_quorum, relisted) => {
           if revised_tree is some(links) { rules.family = Family.of(links) }
           rules.quorum = revised_quorum else rules.quorum
           stop(ending, everyone(rules.team))
+          for link in spare_links(rules.team) { close(connection_of(link)) }
+          rules.holds.clear()
           if relisted is some((person, listing)) { relist(edit rules, person, listing) }
           sue = start_as_modeled(rules)
           tom = Specialist {}
@@ -757,6 +807,19 @@ test "the broker agrees with the model while its members change" (rounds: Rounds
   })
 
   expect_model_to_agree(Family.sample(), 2, steps)
+}
+
+// In each round one sorter speaks, one connection asks for a find, and one may let go of its own.
+type Looks = List<(Sorter, Label, Group?, Link, Group?, Link?)> where it.size <= 20
+
+// The steps above seldom have two holds at once, or a hold that lasts until its sorter speaks.
+test "the broker agrees with the model while finds are held" (quorum: SmallRevision, looks: Looks) {
+  steps = looks.flat_map(((speaker, find, group, link, branch, releaser)) => {
+    ending: Step = if releaser is some(other) { :release(other) } else { :list(branch else :fish) }
+    [Step.say(speaker, find, group, none), :next(link, branch), ending]
+  })
+
+  expect_model_to_agree(Family.sample(), quorum, steps)
 }
 
 // ## Races and failures

@@ -74,12 +74,16 @@ pub fn Team.lines(self) -> List<Text> {
 
 pub data Said { sorter: Text, find: Text, revision: Int, group: Group? }
 
+// Each sorter has two connections, and this is one of them.
+pub data Link { person: Sorter, is_spare: Bool = false }
+
 // Everything that was ever said, including what came too late to count.
 pub data Model {
   history: List<Said> = [],
   family: Family = Family.sample(),
   quorum: Int = 2,
   team: Team = Team {},
+  holds: Map<Link, Text> = Map(),
 }
 
 pub fn Model.latest(self, sorter: Str, find: Str) -> Said? {
@@ -123,6 +127,19 @@ pub fn Model.waiting(self, branch: Group?) -> List<Text> {
   finds = Set.of(@history.map(said => said.find)).keys()
   waiting = finds.filter(find => branches.any(group => @is_waiting(find, group)))
   waiting.sorted_by(find => (@current(find).size, find.bytes))
+}
+
+pub fn Model.holder(self, find: Str) -> Text? {
+  link = try @holds.keys().first_where(link => @holds[link] == find)
+  @team.name_of(link.person)
+}
+
+pub fn Model.next(edit self, link: Link, sorter: Str, branch: Group?) -> Text? {
+  @holds.swap_remove(link)
+  free = @waiting(branch).filter(find => @holder(find) is none and @latest(sorter, find) is none)
+  find = try free.first()
+  @holds[link] = find
+  find
 }
 
 // The finds that are in a branch, and those that are disputed across its edge.
