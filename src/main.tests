@@ -1004,7 +1004,7 @@ test "an upload that's interrupted has had each of its saved opinions confirmed"
   })
 }
 
-type Request = identify | withdraw | subscribe | unsubscribe | show | tree | ping | typo
+type Request = identify | withdraw | subscribe | unsubscribe | show | waiting | tree | ping | typo
 
 table line_for(request: Request) -> Str {
   :identify    => "IDENTIFY f1 snapper"
@@ -1012,6 +1012,7 @@ table line_for(request: Request) -> Str {
   :subscribe   => "SUBSCRIBE fish"
   :unsubscribe => "UNSUBSCRIBE fish"
   :show        => "SHOW f1"
+  :waiting     => "WAITING"
   :tree        => "TREE"
   :ping        => "PING"
   :typo        => "HELLO"
@@ -1085,6 +1086,167 @@ test "whatever fails, an opinion that was confirmed or announced is kept" {
       // If Sue is still connected, her count has kept up.
       expect heard != "OK"
     }
+  })
+}
+
+// ## Holds in races and failures
+
+// Identifies each find that the sorter is given, until there are none, and returns them.
+fn work_through(sorter: Str) -> List<Text> {
+  var given = List<Text>()
+  loop {
+    find = send(sorter, "NEXT").strip_prefix("OK ") else panic("it was refused")
+    if find == "-" { return given }
+    expect send(sorter, "IDENTIFY {find} mussel") == "OK 1"
+    given.push(find)
+  }
+}
+
+test "twenty sorters who work at once are given each of a thousand finds once" {
+  sorters = List.filled_by(20, i => "s{i}")
+  lines = sorters.map(name => "{name} 1 the-secret-token-of-{name}")
+  with_server(() => {
+    start_with("{members_file}\n{lines.join("\n")}")
+    log_in(["ana", "sue"] + sorters.map(name => name[..]))
+    numbers = List.filled_by(1_000, i => i)
+    identify_all("ana", numbers, "mussel")
+
+    shares = tasks.map(sorters, sorter => work_through(sorter))
+    expect shares.all(share => not share.is_empty())
+    expect shares.flat_map(share => share).sorted() == numbers.map(number => long_label(number))
+    expect send("sue", "WAITING") == "OK 0"
+    expect send("sue", "SUBSCRIBE mussel").ends_with("\nOK 1000")
+  })
+}
+
+test "connections that ask at once get different finds, and one gets none only if all are held" {
+  with_server(() => {
+    log_in(["ana", "ben", "cam", "dee"])
+    log_in_again("ben again", "ben")
+    for find in ["f1", "f2", "f3"] { identify(["ana"], "{find} mussel") }
+    replies = simulate(
+      only: [],
+      () => tasks.map(["ben", "ben again", "cam", "dee"], name => send(name, "NEXT")),
+    )
+
+    expect replies.sorted() == ["OK -", "OK f1", "OK f2", "OK f3"]
+  })
+}
+
+test "a hold ends at the moment that its sorter's statement counts, whoever is looking" {
+  with_server("--quorum 3", () => {
+    log_in(["ana", "ben", "sue"])
+    log_in_again("ben again", "ben")
+    for find in ["f1", "f2"] { identify(["ana"], "{find} mussel") }
+    expect send("ben", "NEXT") == "OK f1"
+
+    // Ben's opinion moves f1 to the end of the list.
+    before = "FIND f1 - ben\nFIND f2 - -\nOK 2"
+    after = "FIND f2 - -\nFIND f1 - -\nOK 2"
+    (_, listing) = simulate(
+      only: [],
+      () => tasks.all(
+        () => identify(["ben again"], "f1 mussel"),
+        () => {
+          wait(Duration.from_ms(Sim.below(8)))
+          send("sue", "WAITING")
+        },
+      ),
+    )
+
+    expect listing == before or listing == after
+    expect send("sue", "WAITING") == after
+  })
+}
+
+test "a hold stays while its sorter's statement is being saved, and holds don't wait for the disk" {
+  with_server("--quorum 3", () => {
+    log_in(["ana", "ben", "cam", "sue"])
+    identify(["ana"], "f1 mussel")
+    expect send("ben", "NEXT") == "OK f1"
+
+    set_disk_fault(:slow(5s))
+    expect send("ben", "IDENTIFY f1 mussel") == ""
+    expect send("cam", "NEXT") == "OK -"
+    expect send("sue", "WAITING") == "FIND f1 - ben\nOK 1"
+
+    set_disk_fault(:ok)
+    wait(10s)
+    expect send("cam", "NEXT") == "OK f1"
+
+    // Ben's hold is over, so nothing that he does now ends Cam's.
+    expect send("ben", "RELEASE\nNEXT\nWITHDRAW f1") == "OK 1\nERR not_holding\nOK -\nOK 2"
+    close("ben")
+    expect send("sue", "WAITING") == "FIND f1 - cam\nOK 1"
+  })
+}
+
+test "a statement that can't be saved ends no hold, and holds work while the disk is full" {
+  with_server(() => {
+    log_in(["ana", "ben", "cam"])
+    identify(["ana"], "f1 mussel")
+    set_disk_fault(:full)
+    expect send("ben", "NEXT\nWITHDRAW f1") == "OK f1\nERR try_later"
+    expect send("cam", "NEXT") == "OK -"
+    expect send("ben", "RELEASE") == "OK"
+    expect send("cam", "NEXT") == "OK f1"
+  })
+}
+
+type Parting = hangs_up | overlong_line | unfinished_line | stops_reading | falls_behind
+
+test "a hold has no time limit, and ends with its connection, however that ends" {
+  parting = each(Parting.all)
+  with_server("--backlog 20", () => {
+    log_in(["ana", "ben", "cam"])
+    identify_all("ana", List.filled_by(long_listing, i => i + 1), "snapper")
+    identify(["ana"], "f1 mussel")
+    expect send("ben", "SUBSCRIBE limpet\nNEXT mussel") == "OK 0\nOK f1"
+    wait(24h)
+    expect send("cam", "NEXT mussel") == "OK -"
+
+    match parting {
+      :hangs_up => close("ben")
+      :overlong_line => expect send("ben", "x".repeat(1_025)) == "BYE too_long"
+      :unfinished_line => {
+        expect exchange("ben", "PI") == ""
+        wait(61s)
+      }
+      :stops_reading => {
+        _ = write_bytes("ben", "WAITING\n", 0s)
+        wait(2m)
+      }
+      :falls_behind => {
+        _ = write_bytes("ben", "WAITING\n", 0s)
+        identify_all("ana", List.filled_by(21, i => i + 1), "fish")
+        expect receive("ben").ends_with("\nBYE behind")
+      }
+    }
+
+    expect send("cam", "NEXT mussel") == "OK f1"
+  })
+}
+
+test "a long list of waiting finds is of one moment, has no notice inside it, and holds up nobody" {
+  with_server(() => {
+    log_in(["ana", "ben", "cam", "sue"])
+    identify_all("ana", List.filled_by(long_listing - 2, i => i + 1), "snapper")
+    identify_all("ana", [599, 600], "pipi")
+    expect send("ben", "NEXT pipi") == "OK {long_label(599)}"
+    expect send("sue", "SUBSCRIBE pipi") == "OK 0"
+    expect write_bytes("sue", "WAITING\n", 0s).bytes().is_empty()
+    wait(1s)
+
+    // All of this is about finds that the listing has yet to reach.
+    expect send("cam", "NEXT pipi") == "OK {long_label(600)}"
+    identify_all("ben", [599], "pipi")
+    identify_all("ana", [601], "pipi")
+
+    listing = List.filled_by(long_listing, i => {
+      "FIND {long_label(i + 1)} - {if i + 1 == 599 { "ben" } else { "-" }}\n"
+    })
+
+    expect receive("sue") == "{listing.join("")}OK 600\nENTER pipi {long_label(599)} pipi 1"
   })
 }
 

@@ -12,6 +12,15 @@ test "each character in a name takes up room on the screen, or is part of the le
   expect hidden.map(c => Int(c).hex(4)) == []
 }
 
+// NEXT gives out the name, and the sorter has to be able to send it back.
+test "a name that's sent back means the same find" {
+  changed = every_char().filter(c => {
+    ["{c}", "{c}\u{301}", "a{c}"].any(word => parse(word) is some(name) and parse(name) != name)
+  })
+
+  expect changed.map(c => Int(c).hex(4)) == []
+}
+
 test "a name may have any letter, digit or punctuation mark that can be seen" {
   refused = every_char().filter(c => {
     unicode.category(c).label[0] is 'L' | 'N' | 'P' and parse("f{c}1") is none
