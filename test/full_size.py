@@ -1,8 +1,9 @@
 #!/usr/bin/env python3
 # Fills the built broker with as many finds as it holds while specialists listen, kills it, and
 # checks that it comes back with the same counts, and keeps them right for specialists who join while
-# finds are moving. Then it renames a sorter, which has to stop the broker from starting. The test
-# runner sets PROGRAM and PORT.
+# finds are moving. Then it renames a sorter, which has to stop the broker from starting. Last, it
+# raises the quorum so that every find is waiting, and hands out second looks. The test runner sets
+# PROGRAM and PORT.
 import os
 import socket
 import subprocess
@@ -13,7 +14,7 @@ from pathlib import Path
 FINDS = 200_000
 SORTERS = 200
 PORT = int(os.environ["PORT"])
-FLAGS = f"--listen 127.0.0.1:{PORT} --tree tree.txt --members members.txt --quorum 1"
+FLAGS = f"--listen 127.0.0.1:{PORT} --tree tree.txt --members members.txt"
 COMMAND = [os.environ["PROGRAM"], *FLAGS.split()]
 
 # Four phyla, each with 2,500 species that are twelve levels down.
@@ -34,8 +35,8 @@ def write_files():
             print(f"s{sorter} 1 the-secret-token-of-s{sorter}", file=members)
 
 
-def start():
-    server = subprocess.Popen(COMMAND, stdout=subprocess.PIPE)
+def start(quorum=1):
+    server = subprocess.Popen([*COMMAND, "--quorum", str(quorum)], stdout=subprocess.PIPE)
     assert server.stdout.readline().startswith(b"listening on"), "the broker didn't start"
     return server
 
@@ -162,6 +163,54 @@ def refuse_a_new_name():
     assert "secret-token" not in ended.stderr
 
 
+# Lists every find, while another connection pings.
+def list_waiting():
+    def read_listing():
+        client = Client("sue")
+        client.send("WAITING")
+        return [client.read() for _ in range(FINDS + 1)]
+
+    other = Client("sue")
+    with ThreadPoolExecutor(1) as pool:
+        listing = pool.submit(read_listing)
+        while not listing.done():
+            assert ask_promptly(other, "PING") == "OK"
+
+    # Two sorters have seen f99999, and all of them have seen f0.
+    seen_once = sorted(f"f{n}" for n in range(1, FINDS) if n != 99_999)
+    last_lines = ["FIND f99999 - -", f"FIND f0 p2_level{DEPTH - 2} -", f"OK {FINDS}"]
+    assert listing.result() == [f"FIND {find} - -" for find in seen_once] + last_lines
+    return seen_once
+
+
+def ask_promptly(client, line):
+    began = time.monotonic()
+    reply = client.ask(line)
+    assert time.monotonic() - began < 1, f"{line} took over a second"
+    return reply
+
+
+# Every sorter passes on five finds, all at once. Each find has then been seen by two, which puts it
+# behind the rest.
+def take_second_looks(seen_once):
+    def look(sorter):
+        client, given = Client(f"s{sorter}"), []
+        for _ in range(5):
+            find = ask_promptly(client, "NEXT").removeprefix("OK ")
+            assert client.ask(f"WITHDRAW {find}") == "OK 1"
+            given.append(find)
+        return given
+
+    with ThreadPoolExecutor(SORTERS) as pool:
+        given = [find for share in pool.map(look, range(SORTERS)) for find in share]
+    assert len(set(given)) == len(given) and set(given) <= set(seen_once[: 2 * len(given)])
+
+    # These have to look at every find.
+    zoe = Client("zoe")
+    assert ask_promptly(zoe, "NEXT p1_species0") == "OK -"
+    assert ask_promptly(zoe, "NEXT p2_species1") == "OK f0"
+
+
 write_files()
 server = start()
 try:
@@ -181,5 +230,10 @@ try:
     server.terminate()
     assert server.wait(20) == 0, "the broker didn't stop cleanly"
     timed("refusing a renamed sorter", refuse_a_new_name)
+
+    write_files()
+    server = start(quorum=2)
+    seen_once = timed("listing every find as waiting", list_waiting)
+    timed("second looks by all the sorters", lambda: take_second_looks(seen_once))
 finally:
     server.kill()
