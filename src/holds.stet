@@ -17,6 +17,8 @@ pub fn Holds.new() -> Holds { Holds {} }
 
 // Returns a number that no other connection has had.
 pub fn Holds.join(edit self) -> Int {
+  claim result == @connections and result > old @connections and identical(@given, old @given)
+
   @connections += 1
   @connections
 }
@@ -24,12 +26,20 @@ pub fn Holds.join(edit self) -> Int {
 pub fn Holds.snapshot(self) -> Holds { self }
 
 pub fn Holds.holder_of(self, label: Name, state: State) -> Holder? {
+  // **Holds.** A hold stands just until its sorter has identified or withdrawn the find.
+  claim result == match @given.get(label) {
+    some(holder) if state.opinion_of(label, holder.sorter) is none => holder
+    else => none
+  }
+
   holder = try @given.get(label)
   if state.finds.read(label, find => find.opinions.has(holder.sorter)) == true { return none }
   holder
 }
 
 pub fn Holds.is_holding(self, connection: Int, state: State) -> Bool {
+  claim result == any label: Name { @holder_of(label, state)?.connection == connection }
+
   @given.any((label, holder) => {
     holder.connection == connection and @holder_of(label, state) is not none
   })
@@ -37,11 +47,35 @@ pub fn Holds.is_holding(self, connection: Int, state: State) -> Bool {
 
 // The first waiting find that nobody holds, and that's new to this sorter.
 pub fn Holds.choose(self, sorter: Str, branch: Lineage?, state: State, site: Site) -> Name? {
+  // **Second looks.** It's the first that can be given, and none only if none can.
+  claim if result is some(label) { @can_give(label, sorter, branch, state, site) }
+  claim every other: Name {
+    if @can_give(other, sorter, branch, state, site) {
+      result is some(label) and not is_ahead(other, label, state)
+    }
+  }
+
+  // Nobody is sent for a find that someone else has gone for, or that they've already seen.
+  claim if result is some(label) {
+    @holder_of(label, state) is none and state.opinion_of(label, sorter) is none
+  }
+
   var first: Name? = none, fewest = 0
 
   // The labels come in order, so a later find is only ahead if fewer have seen it. That's tested
   // first, since it spares most finds from having their opinions weighed.
   for row in state.finds.all() {
+    invariant if first is some(label) {
+      fewest == state.finds.row(label)?.opinions.size
+        and every later: Name { _rest.rows_left().get(later) is none or label < later }
+    }
+
+    invariant every other: Name {
+      if _rest.rows_left().get(other) is none and @can_give(other, sorter, branch, state, site) {
+        first is some(label) and not is_ahead(other, label, state)
+      }
+    }
+
     seen_by = row.read(find => find.opinions.size)
     if first is not none and seen_by >= fewest { continue }
     is_wanted = row.read(find => {
@@ -58,8 +92,46 @@ pub fn Holds.choose(self, sorter: Str, branch: Lineage?, state: State, site: Sit
   first
 }
 
-pub fn Holds.give(edit self, label: Name, holder: Holder) { @given[label] = holder }
+pub fn Holds.give(edit self, label: Name, holder: Holder) {
+  claim @given.get(label) == holder and @connections == old @connections
+  claim every other: Name {
+    other == label or @given.get(other) == (old @given).get(other)
+  }
+
+  @given[label] = holder
+}
 
 pub fn Holds.release(edit self, connection: Int) {
+  // It ends this connection's hold, and no other's.
+  claim every label: Name {
+    held = (old @given).get(label)
+    @given.get(label) == if held?.connection == connection { none } else { held }
+  }
+
+  claim @connections == old @connections
+
   @given.retain((_, holder) => holder.connection != connection)
+}
+
+// ## Proofs
+
+spec fn Holds.can_give(
+  self,
+  label: Name,
+  sorter: Str,
+  branch: Lineage?,
+  state: State,
+  site: Site,
+) -> Bool {
+  state.finds.row(label) is some(find)
+    and is_waiting(find.lineages(site.tree), branch, site.quorum)
+    and not find.opinions.has(sorter)
+    and @holder_of(label, state) is none
+}
+
+// The order of waiting finds: the fewest sorters first, and then by label.
+spec fn is_ahead(a: Name, b: Name, state: State) -> Bool {
+  (of_a, of_b) =
+    (state.finds.row(a)?.opinions.size else 0, state.finds.row(b)?.opinions.size else 0)
+  of_a < of_b or (of_a == of_b and a < b)
 }

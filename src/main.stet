@@ -30,6 +30,9 @@ claim before serve(_, site) {
 
 claim never uses talk.handle_connection except [serve]
 
+// **Second looks.** There's no other way to come to hold a find.
+claim never uses Desk.give except [second_looks.Seat.next]
+
 // No reply or notice is held back for a later one.
 claim never uses listener.Connection.send except [wire.send]
 

@@ -1,5 +1,6 @@
 // Lists and hands out the finds that need another look.
 import server/listener { Connection }
+import server/saved_state
 import ./agreement { agreed_group }
 import ./feed { Feed }
 import ./holds { Holder, Holds }
@@ -24,7 +25,36 @@ pub fn Seat.new() -> Seat { Seat { connection: Desk.join() } }
 //
 // This mustn't wait, or two connections could choose the same find. It reads the state afresh,
 // since the one that the command began with is out of date if its notices were slow to send.
-pub fn Seat.next(self, site: Site, member: Member, group: Name?) -> Name? fails Refusal {
+pub fn Seat.next(self, site: Site, member: Member, group: Name?) -> Name? fails Refusal
+    uses Desk, saved_state.Store.state {
+  // **Second looks.** The choice is for this sorter and branch, once the old hold has ended.
+  claim before Desk.choose(sorter, branch, state, given) {
+    member.is_sorter
+      and sorter == member.name
+      and identical(given, site)
+      and branch == (if group is some(name) { site.tree.groups.get(name) } else { none })
+      and Desk.release(connection: @connection) called
+      and last saved_state.Database<State>.state(_) returned latest
+      and identical(latest.value, state)
+  }
+
+  // The connection holds what was chosen, and that's the answer.
+  claim before Desk.give(label, holder) {
+    holder == Holder { connection: @connection, sorter: member.name }
+      and last Desk.choose returned chosen
+      and chosen == label
+  }
+
+  claim if succeeds {
+    Desk.give.calls.size == Int(result is not none)
+      and last Desk.choose returned chosen
+      and chosen == result
+  }
+
+  // A refusal changes no hold.
+  claim fails == (not member.is_sorter or (group is some(name) and not site.tree.groups.has(name)))
+  claim if fails { Desk.release never called and Desk.give never called }
+
   if not member.is_sorter { fail Refusal.not_a_sorter }
   branch = site.branch(group)
   Desk.release(@connection)

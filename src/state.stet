@@ -193,7 +193,7 @@ pub spec fn State.counts_only(self, people: Set<Text>) -> Bool {
   }
 }
 
-spec fn State.opinion_of(self, find: Name, sorter: Str) -> Opinion? {
+pub spec fn State.opinion_of(self, find: Name, sorter: Str) -> Opinion? {
   (try @finds.row(find)).opinions.get(sorter)
 }
 

@@ -1,10 +1,21 @@
 // Which finds need another look.
-import ./agreement { agreed_group, is_supported, Quorum }
+import ./agreement { agreed_group, has_enough_support, is_supported, Quorum }
+import ./finds { counted, Find }
 import ./names { Name }
-import ./tree { Lineage }
+import ./tree { Lineage, Tree }
 
 // Whether a find is waiting for a branch, or with no branch, for any.
 pub fn is_waiting(opinions: [Lineage], branch: Lineage?, quorum: Quorum) -> Bool {
+  // **Waiting.** It's just as README.md says. No group of a tree has an empty lineage.
+  claim match branch {
+    some(group) => group.is_empty() or result == waits_for(group, opinions, quorum)
+    none => result == any group: List<Name> { waits_for(group, opinions, quorum) }
+  }
+
+  // Nobody is sent to look at a find for a branch that it's in, or that nobody has suggested.
+  claim if result and branch is some(group) { not has_enough_support(group, opinions, quorum) }
+  claim if result { not opinions.is_empty() }
+
   // NEXT may ask this of every find, and working out the agreed group takes several times as long.
   if branch is some(group) {
     return opinions.any(opinion => opinion.starts_with(group))
@@ -25,4 +36,35 @@ fn leads_elsewhere(opinion: [Name], branch: [Name], opinions: [Lineage], quorum:
   }
 
   false
+}
+
+// ## Proofs
+
+// An opinion supports the branch, and the agreed group is none or is strictly above it.
+spec fn waits_for(branch: [Name], opinions: [Lineage], quorum: Quorum) -> Bool {
+  agreed = agreed_group(opinions, quorum)
+  opinions.any(opinion => opinion.starts_with(branch))
+    and branch.starts_with(agreed)
+    and branch.size > agreed.size
+}
+
+// **Any order.** Finds with the same opinions and withdrawals wait for the same branches, and have
+// been seen by as many sorters, whichever of them spoke first.
+pub proof fn same_opinions_same_wait(
+  a: Find,
+  b: Find,
+  family: Tree,
+  quorum: Quorum,
+  branch: Lineage?,
+) {
+  require a.opinions == b.opinions
+  claim a.opinions.size == b.opinions.size
+  claim if a.lineages(family) returns of_a {
+    if b.lineages(family) returns of_b {
+      is_waiting(of_a, branch, quorum) == is_waiting(of_b, branch, quorum)
+    }
+  }
+
+  permutation_of_equal_maps(a.opinions, b.opinions)
+  agreement.order_is_ignored(counted(a, family), counted(b, family), quorum)
 }
