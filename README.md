@@ -1,6 +1,6 @@
 # Finds for the Right Specialist
 
-A broker that routes excavated shells and bones by the sorters' current agreement on what they are. Sorters say what a find is, as broadly or narrowly as they can. Specialists subscribe to branches of a family tree, and hear when a find enters theirs, leaves it or is disputed across its edge. Opinions are saved, so a dig can outlast a power cut.
+A broker that routes excavated shells and bones by the sorters' current agreement on what they are. Sorters say what a find is, as broadly or narrowly as they can. Specialists subscribe to branches of a family tree, and hear when a find enters theirs, leaves it or is disputed across its edge. Sorters can ask for the finds that need another look. Opinions are saved, so a dig can outlast a power cut.
 
 ## Running it
 
@@ -8,6 +8,7 @@ A broker that routes excavated shells and bones by the sorters' current agreemen
     cat > members.txt <<END
     ana 1 example-token-of-ana
     ben 1 example-token-of-ben
+    cy 1 example-token-of-cy
     sue 0 example-token-of-sue
     END
     tmp/main --listen 127.0.0.1:7000 --tree example/tree.txt --members members.txt
@@ -42,6 +43,28 @@ Each person connects with something like `nc 127.0.0.1 7000`. Here `>` is what t
     sue  LEAVE bivalve tp2-14 shellfish 0
     sue  DISPUTE bivalve tp2-14 shellfish 0
 
+That find now needs another look, and so does one that only ana has seen. cy asks for them in turn. She can't locate the first, so she passes on it with `WITHDRAW`:
+
+    ana> IDENTIFY tp2-15 paphies
+    ana  OK 1
+    cy>  LOGIN example-token-of-cy
+    cy   OK cy sorter
+    cy>  NEXT bivalve
+    cy   OK tp2-15
+    sue> WAITING bivalve
+    sue  FIND tp2-15 - cy
+    sue  FIND tp2-14 shellfish -
+    sue  OK 2
+    cy>  WITHDRAW tp2-15
+    cy   OK 1
+    cy>  NEXT bivalve
+    cy   OK tp2-14
+    cy>  IDENTIFY tp2-14 mussel
+    cy   OK 1
+    sue  ENTER bivalve tp2-14 mussel 1
+    cy>  NEXT bivalve
+    cy   OK -
+
 ## Changing the members
 
 Edit the members file, and restart the broker. Opinions belong to a name, and names are compared exactly, so `Ana` isn't `ana`. The broker won't start while a current opinion that names a group belongs to a name that isn't in the file. It exits with code 2 and changes no opinion, and standard error gives the name and one such find. Put the name back, with either role, and every answer is as it was.
@@ -56,9 +79,23 @@ An opinion *supports* the group that it names, and each group above that. It's *
 
 A find's *agreed group* is the most specific one whose support reaches the quorum and is at least twice what's against it. The find is in that group's branch, and in each branch above. It's *disputed* for a branch while one opinion supports the branch and another is against it, whether or not it's in the branch.
 
+## Second looks
+
+A find is *waiting* for a branch while an opinion supports the branch, and its agreed group is none or is strictly above the branch. So it isn't waiting for a branch that it's in, or once it's agreed to be something else. Those that the fewest sorters have seen come first, counting withdrawals. Ties go by the bytes of the label, so `f10` is before `f2`.
+
+A connection *holds* the find that `NEXT` gave it, and nobody else is given that find meanwhile. It holds one at most, though a sorter may have several connections. A hold has no time limit, and ends only when:
+
+- the connection sends `NEXT` or `RELEASE`,
+- the holder identifies or withdraws the find, on any of their connections, or
+- the connection ends, or the broker stops.
+
+It stays even if the find stops waiting, and stops nobody from identifying or withdrawing.
+
+`NEXT` may have to look at every find, and other connections wait while it does. With 200,000 finds of up to ten opinions each, that takes from a few milliseconds to about half a second.
+
 ## The protocol
 
-Each command is a line of UTF-8. Its reply ends with a line that begins with `OK` or `ERR`. A find or a group is named by one word, in which capitals make no difference, and `-` in a reply means no group.
+Each command is a line of UTF-8. Its reply ends with a line that begins with `OK` or `ERR`. A find or a group is named by one word, in which capitals make no difference, and `-` in a reply means no group, no find or no holder.
 
 A client may send many commands without waiting, and each reply is sent as soon as it's ready. It has to read while it sends a large upload, and stay connected until the last reply, since the broker runs no more commands once it can't send one.
 
@@ -70,6 +107,9 @@ A client may send many commands without waiting, and each reply is sent as soon 
 | `SUBSCRIBE branch` | A notice for each find that's already in the branch or disputed, and then `OK count`. |
 | `UNSUBSCRIBE branch` | `OK` |
 | `SHOW find` | `OPINION sorter group revision` for each sorter, and then `OK agreed-group`. |
+| `WAITING [branch]` | `FIND find agreed-group holder` for each find that's waiting for the branch, or without one for any, and then `OK count`. The list is in order and of one moment, with no notice inside it. |
+| `NEXT [branch]` | It's for sorters, and first ends this connection's hold. Then `OK find` gives the first of those finds that nobody holds and that this sorter has never identified or withdrawn, and the connection holds it. If there's none, it's `OK -`. |
+| `RELEASE` | It's for sorters. `OK` ends this connection's hold, and without one it's `ERR not_holding`. |
 | `TREE` | `GROUP name parent` for each group, and then `OK`. |
 | `PING` | `OK`. Like any reply, it follows the notices for all that was confirmed before the command. |
 
@@ -91,25 +131,30 @@ The proofs take the store library's word for how its tables work, and that a cha
 | Nobody else | An opinion is recorded only under the name of the sorter who logged in on that connection, and touches no other opinion. A connection doesn't fetch the saved opinions until it has logged in. | That a token gives the right name and role is only tested. |
 | Members only | The broker starts serving only after a check of the saved opinions in which every one that names a group belongs to a member. Recording a member's statement keeps that true. A sorter is reported as missing only if they aren't a member and their opinion of the reported find names a group. Nothing is recorded until the broker serves. | That the check is given all that was saved, that the members are the file's names, and that a token gives one of them, are only tested. So are the exit code, the message, and the answers once the name is put back. |
 | Broad opinions | Adding an opinion, or changing one, never takes a find out of the group that it names, and never starts a dispute over a narrower group. It takes the find out of a narrower group only if the sorter's earlier opinion was supporting that group. | |
-| Any order | The same numbered statements, in any order and with any repeats, leave each find with the same opinions. The same opinions give the same agreed group and the same disputes. | It leaves out a broker that fills up, and statements with no revision, which count in the order that the broker comes to them. |
+| Any order | The same numbered statements, in any order and with any repeats, leave each find with the same opinions. The same opinions give the same agreed group and the same disputes. With the same withdrawals too, a find waits for the same branches, and has been seen by as many sorters. | It leaves out a broker that fills up, and statements with no revision, which count in the order that the broker comes to them. |
 | Notices | Each recorded statement is listed as one change, with the find's opinions before and after. A subscription that's given a change reports exactly the entering, leaving, disputing and settling that happened. | Putting those into words, and sending each once and in order, is only tested. |
 | Running count | A subscription's count starts as the finds in its branch. However many opinions are then recorded, it equals the finds in the branch again once its connection has caught up. If a change that it needs is no longer kept, catching up fails instead. | These are claims on each step: subscribing, recording, catching up and unsubscribing. That a connection takes those steps whenever it should, on states that the store gives it in order, is only tested. So are the number that's printed and the `BYE behind`. |
 | Never lost | The `OK` for a statement is made only after the statement has been recorded and the store has saved the change, and has the revision that was recorded. No save drops an opinion or replaces it with an earlier one, or with the loser of a tie. | Sending that reply, and recovery after a crash or a disk failure, are only tested. |
+| Waiting | A find is taken to be waiting for a branch, or for any, just when the rule above says so. | That `WAITING` lists those finds, in order and with their holders, is only tested. |
+| Second looks | `NEXT` chooses the first waiting find that nobody holds and that's new to the sorter, and chooses none only if there's no such find. It goes by the latest saved opinions, and never waits between ending the old hold and taking the new one. Nothing else makes a hold, and a refused `NEXT` changes none. | Reading the command and wording its reply are only tested. |
+| Holds | A hold stands only until its sorter's opinion or withdrawal of the find is among the saved ones. Taking a find, or ending a connection's hold, leaves the holds on other finds as they are. | That `RELEASE` and the end of a connection do end its hold is only tested. So is that each connection has a number of its own. |
 
 Two of these are also checked on every save, which is refused if it would lose an opinion, or would edit a find without listing the change.
 
 ## What's tested
 
-- The whole server is compared with a plain model, reply by reply and notice by notice, on generated trees. Between steps it may be stopped, killed or lose power, and come back with another tree or quorum, or with a sorter renamed, retired or removed.
+- The whole server is compared with a plain model, reply by reply and notice by notice, on generated trees. Between steps it may be stopped, killed or lose power, and come back with another tree or quorum, or with a sorter renamed, retired or removed. Each sorter has two connections, which take and release finds.
 - Opinions arrive in the middle of long listings, both in set orders and in races.
+- Sorters ask for finds all at once, while the disk is slow or full, and on connections that end in five different ways.
 - A save meets a crash, a power loss, a full disk or a failed sync at each of its steps.
 - A crash in the middle of an upload takes no reply or notice that came before the last save.
 - No token is sent to anyone, logged or saved.
-- test/full_size.py runs the built broker with 200 sorters and 200,000 finds, has specialists join while finds are being rerouted, and then renames a sorter.
+- test/full_size.py runs the built broker with 200 sorters and 200,000 finds, has specialists join while finds are being rerouted, and renames a sorter. Then it lists all 200,000 as waiting, and has every sorter ask for second looks, each of which has to come within a second.
 
 ## The code
 
-- **agreement**, **finds** and **subscription** have the rules and their proofs, and never wait.
+- **agreement**, **finds**, **subscription**, **waiting** and **holds** have the rules and their proofs, and never wait.
 - **state** has the saved opinions and the list of recent changes, which each connection's **feed** follows. Its longer proofs are in src/proofs/.
+- **second_looks** shares the holds among the connections, and answers the commands about waiting finds.
 - **talk** handles a connection, with **protocol**, **names** and **members** to check what it sends, and **wire** to write to it.
 - **main** reads the options and the **tree** into a **site**, and checks the saved opinions against it.
