@@ -10,6 +10,7 @@ pub type Refusal =
   | already_subscribed
   | not_subscribed
   | not_holding
+  | no_opinion   // The sorter has no opinion that names a group under this label.
   | superseded   // The sorter has a later opinion of this find.
   | full         // There's no room for another find.
   | try_later    // Nothing was done.

@@ -38,14 +38,21 @@ pub State is saved_state.Stored {
 
     // An edit that wasn't listed would leave the specialists' counts wrong for good.
     edits_are_listed = after.finds.all_changes(before.finds, (label, _, _) => {
-      after.latest_change > before.latest_change
-        and after.changes.read(after.latest_change, change => change.find == label) == true
+      after.lists(label, since: before.latest_change)
     })
 
-    kept_listed =
-      tx.keeps_rule("a find that's edited is listed as the latest change", edits_are_listed)
+    kept_listed = tx.keeps_rule("a find that's edited is listed as a new change", edits_are_listed)
     proved require kept_listed
   }
+}
+
+// Whether one of the changes after number `since` is about this find.
+fn State.lists(self, label: Name, since: Int) -> Bool {
+  for number in since + 1..=@latest_change {
+    if @changes.read(number, change => change.find == label) == true { return true }
+  }
+
+  false
 }
 
 fn keeps_opinions(was: Find?, now: Find?) -> Bool {
@@ -125,12 +132,16 @@ pub fn State.record(
       and change.after == @counted_for(statement.find, family)
   }
 
-  // The earlier changes stay as they are, apart from the one that's now too old.
+  // The earlier changes stay as they are, apart from those that are now too old.
   claim if succeeds {
     every earlier in Int.min_value()..@latest_change {
       identical(
         @changes.row(earlier),
-        if earlier == @latest_change - backlog { none } else { (old @changes).row(earlier) },
+        if backlog <= @latest_change - earlier <= backlog + 1 {
+          none
+        } else {
+          (old @changes).row(earlier)
+        },
       )
     }
   }
@@ -144,7 +155,7 @@ pub fn State.record(
     }
   }
 
-  if @finds.size() >= max_finds and not @finds.has(statement.find) { fail Refusal.full }
+  @check_room(statement.find)
   var find = @finds.get(statement.find) else Find()
   before = find.lineages(family)
   revision = statement.revision else find.next_revision(sorter)
@@ -161,7 +172,33 @@ pub fn State.record(
   })
 
   @changes.remove(@latest_change - backlog)
+  @changes.remove(@latest_change - backlog - 1)  // `relabel` may have kept one more.
   revision
+}
+
+// Moves a sorter's opinion from one label to another, and returns its revision there.
+pub fn State.relabel(
+  edit self,
+  sorter: Str,
+  wrong: Name,
+  right: Name,
+  family: Tree,
+  backlog: Backlog,
+) -> Revision fails Refusal {
+  group = @finds.get(wrong)?.opinions.get(sorter)?.group else fail Refusal.no_opinion
+  @check_room(right)
+  opinion = Statement { find: right, group, revision: none }
+
+  // Withdrawing it first would have specialists hear the find leave and come back.
+  if wrong == right { return @record(sorter, opinion, family, backlog) }
+
+  // No client can be told of the withdrawal until both are saved, so the backlog has to hold both.
+  _ = @record(sorter, Statement { find: wrong, group: none, revision: none }, family, backlog)
+  @record(sorter, opinion, family, max(backlog, 2))
+}
+
+fn State.check_room(self, label: Name) fails Refusal {
+  if @finds.size() >= max_finds and not @finds.has(label) { fail Refusal.full }
 }
 
 // Looks for a sorter who isn't one of these people, and whose opinion of some find names a group.

@@ -1,7 +1,7 @@
 import ./samples { family }
 
 const lost = "an opinion gives way only to a later one from its sorter"
-const unlisted = "a find that's edited is listed as the latest change"
+const unlisted = "a find that's edited is listed as a new change"
 
 // Returns the first rule that this edit breaks, starting from Ana's second opinion of f1.
 fn rule_broken_by(make_edit: fn(edit State) fails Refusal) -> Text? {
@@ -44,4 +44,45 @@ test "no change can edit a find without the specialists being told" {
     _ = state.record("ana", Statement { find: "f3", group: "fish", revision: 1 }, family(), 10)
     state.finds.put("f1", find)
   })
+}
+
+test "a change may edit two finds, but only if both are listed" {
+  expect rule_broken_by(state => _ = state.relabel("ana", "f1", "f2", family(), each(1, 10)))
+    is none
+
+  // With room for one change, the second statement pushes the first off the list.
+  expect unlisted == rule_broken_by(state => {
+    for find in ["f2", "f3"] {
+      _ = state.record(
+        "ana",
+        Statement { find: Name(find), group: "fish", revision: 1 },
+        family(),
+        1,
+      )
+    }
+  })
+}
+
+test "the backlog keeps both changes of a relabeling, and is then back to its size" (
+  steps: List<Bool>,
+) {
+  backlog: Backlog = each(1, 2, 3)
+  var state = State {}
+  for is_relabeling in steps {
+    _ = state.record(
+      "ana",
+      Statement { find: "f1", group: "pipi", revision: none },
+      family(),
+      backlog,
+    )
+    expect state.changes.size() == min(backlog, state.latest_change)
+    if is_relabeling {
+      for (wrong, right) in [(Name("f1"), Name("f2")), ("f2", "f3")] {
+        _ = state.relabel("ana", wrong, right, family(), backlog)
+        expect state.changes.get(state.latest_change - 1)?.find == wrong
+        expect state.changes.get(state.latest_change)?.find == right
+        expect state.changes.size() == max(backlog, 2)
+      }
+    }
+  }
 }
