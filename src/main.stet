@@ -19,9 +19,11 @@ import ./talk
 import ./tree { Tree }
 import ./wire
 
-// Every save is made by `publish` for a connection, so the claims on those two cover them all.
-claim never uses saved_state.Database.change except [talk.publish]
+// Every save is made by `publish` or `relabel` for a connection, so the claims on those three cover
+// them all.
+claim never uses saved_state.Database.change except [talk.publish, talk.relabel]
 claim never uses talk.publish except [talk.handle_connection]
+claim never uses talk.relabel except [talk.handle_connection]
 
 // **Members only.** Nobody is served unless every saved opinion that counts is a member's.
 claim before serve(_, site) {

@@ -573,6 +573,100 @@ test "sorters work through the second looks of a small dig" {
   })
 }
 
+// ## Correcting a label
+
+test "sorters correct the mistyped labels of a small dig" {
+  with_server(() => {
+    write_file("tree.txt", example_tree.utf8_lossy())
+    start_with(members_file.replace("cam", "cy"))
+    log_in(["ana", "ben", "cy", "sue"])
+
+    // Ben mistypes the label of the find that he holds.
+    expect send("sue", "SUBSCRIBE bivalve") == "OK 0"
+    expect send("ana", "IDENTIFY tp2-14 mussel") == "OK 1"
+    expect send("ben", "NEXT") == "OK tp2-14"
+    expect send("ben", "IDENTIFY tp2-41 mussel") == "OK 1"
+    expect send("sue", "WAITING") == "FIND tp2-14 - ben\nFIND tp2-41 - -\nOK 2"
+
+    // Correcting it places the find, and ends his hold.
+    expect send("ben", "RELABEL tp2-41 tp2-14") == "OK 1"
+    expect receive("sue") == "ENTER bivalve tp2-14 mussel 1"
+    expect send("sue", "SHOW tp2-14") == "OPINION ana mussel 1\nOPINION ben mussel 1\nOK mussel"
+    expect send("sue", "SHOW tp2-41") == "OPINION ben - 2\nOK -"
+    expect send("sue", "WAITING") == "OK 0"
+    expect send("ben", "RELEASE") == "ERR not_holding"
+
+    // A specialist hears about the wrong label first, and each label has its own revisions.
+    for find in ["b7", "b8"] { identify(["ana"], "{find} paphies") }
+    expect send("cy", "IDENTIFY b8 paphies 50") == "OK 50"
+    expect receive("sue") == "ENTER bivalve b8 paphies 2"
+    expect send("cy", "relabel B8 B7") == "OK 1"
+    expect receive("sue") == "LEAVE bivalve b8 - 1\nENTER bivalve b7 paphies 2"
+    expect send("sue", "SHOW b8") == "OPINION ana paphies 1\nOPINION cy - 51\nOK -"
+
+    // An opinion can go to a new label, and come back.
+    expect send("ana", "IDENTIFY c1 fish") == "OK 1"
+    expect send("ana", "RELABEL c1 c2") == "OK 1"
+    expect send("sue", "WAITING fish") == "FIND c2 - -\nOK 1"
+    expect send("ana", "RELABEL c2 c1") == "OK 3"
+    expect send("sue", "WAITING fish") == "FIND c1 - -\nOK 1"
+
+    // It replaces what the sorter had said under the right label.
+    expect send("cy", "IDENTIFY d1 seal") == "OK 1"
+    expect send("cy", "IDENTIFY d2 bird 7") == "OK 7"
+    expect send("cy", "RELABEL d1 d2") == "OK 8"
+    expect send("sue", "SHOW d2") == "OPINION cy seal 8\nOK -"
+
+    // A refusal makes no find.
+    for wrong in ["tp2-41", "b8", "nope"] {
+      expect send("ben", "RELABEL {wrong} b9") == "ERR no_opinion"
+    }
+
+    expect send("sue", "RELABEL b7 b9") == "ERR not_a_sorter"
+    expect send("sue", "RELABEL b7") == "ERR bad_arguments"
+    for line in ["RELABEL b7 -", "RELABEL b7 b9 3"] {
+      expect send("ana", line) == "ERR bad_arguments"
+    }
+
+    for find in ["b9", "nope"] { expect send("sue", "SHOW {find}") == "ERR no_such_find" }
+  })
+}
+
+test "an opinion that's moved to the label that it has goes on counting, with no notice" {
+  with_server("--quorum 1", () => {
+    log_in(["ana", "ben", "sue"])
+    identify(["ana"], "f1 snapper")
+    expect send("sue", "SUBSCRIBE fish") == "ENTER fish f1 snapper 1\nOK 1"
+    expect send("ana", "RELABEL {each("f1", "F1")} f1") == "OK 2"
+    expect send("ben", "RELABEL f1 f1") == "ERR no_opinion"
+    expect send("sue", "RELABEL f1 f1") == "ERR not_a_sorter"
+    expect send("sue", "SHOW f1") == "OPINION ana snapper 2\nOK snapper"
+  })
+}
+
+test "a specialist who is up to date hears about both labels, however small the backlog" {
+  with_server("--quorum 1 --backlog {each(1, 2)}", () => {
+    log_in(["ana", "sue"])
+    identify(["ana"], "f1 snapper")
+    expect send("sue", "SUBSCRIBE fish") == "ENTER fish f1 snapper 1\nOK 1"
+    for (wrong, right) in [("f1", "f2"), ("f2", "f3")] {
+      expect send("ana", "RELABEL {wrong} {right}") == "OK 1"
+      expect receive("sue") == "LEAVE fish {wrong} - 0\nENTER fish {right} snapper 1"
+    }
+  })
+}
+
+test "the highest revision can be corrected, and sending it again doesn't undo that" {
+  with_server(() => {
+    log_in(["ana"])
+    for find in ["f1", "f2"] { identify(["ana"], "{find} snapper 9000000000000000000") }
+    expect send("ana", "RELABEL f1 f2") == "OK 9000000000000000001"
+    expect send("ana", "IDENTIFY f1 snapper 9000000000000000000") == "ERR superseded"
+    expect send("ana", "RELABEL f1 f2") == "ERR no_opinion"
+    expect send("ana", "SHOW f2") == "OPINION ana snapper 9000000000000000001\nOK -"
+  })
+}
+
 // ## Against the model
 
 type Label = f1 | f2

@@ -12,6 +12,7 @@ const max_revision = 9_000_000_000_000_000_000
 
 pub type Command =
   | publish(Statement)
+  | relabel(wrong: Name, right: Name)
   | subscribe(group: Name)
   | unsubscribe(group: Name)
   | show(find: Name)
@@ -35,6 +36,7 @@ pub fn parse_command(line: [u8]) -> Command fails Refusal {
   match (verb.upper_ascii()[..], words[1..]) {
     ("IDENTIFY", [find, group, ..]) => parse_statement(find, parse_name(group), words[3..])
     ("WITHDRAW", [find, ..]) => parse_statement(find, none, words[2..])
+    ("RELABEL", [wrong, right]) => :relabel(parse_name(wrong), parse_name(right))
     ("SUBSCRIBE", [group]) => :subscribe(parse_name(group))
     ("UNSUBSCRIBE", [group]) => :unsubscribe(parse_name(group))
     ("SHOW", [find]) => :show(parse_name(find))
@@ -43,7 +45,7 @@ pub fn parse_command(line: [u8]) -> Command fails Refusal {
     ("RELEASE", []) => :release
     ("TREE", []) => :tree
     ("PING", []) => :ping
-    ("IDENTIFY" | "WITHDRAW" | "SUBSCRIBE" | "UNSUBSCRIBE" | "SHOW", _) =>
+    ("IDENTIFY" | "WITHDRAW" | "RELABEL" | "SUBSCRIBE" | "UNSUBSCRIBE" | "SHOW", _) =>
       fail Refusal.bad_arguments
     ("RELEASE" | "TREE" | "PING", _) => fail Refusal.bad_arguments
     else => fail Refusal.unknown_command

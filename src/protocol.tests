@@ -18,8 +18,17 @@ test "a branch is optional" {
   expect parse_command("{each("WAITING", "NEXT")} {each("-", "pipi fish")}") fails :bad_arguments
 }
 
+test "RELABEL takes two labels, which are read like any others" {
+  expect parse_command("relabel B8  Ma\u{df}e") == :relabel("b8", "masse")
+  expect parse_command("RELABEL {each("", "b7", "b7 b9 3")}") fails :bad_arguments
+
+  label = each<Text>("-", "b7\u{2800}", "b".repeat(201))
+  expect parse_command("RELABEL {label} b9") fails :bad_arguments
+  expect parse_command("RELABEL b9 {label}") fails :bad_arguments
+}
+
 test "any line is read or refused" (rest: List<u8>) {
-  line = concat([each("", "IDENTIFY ", "IDENTIFY f1 pipi ", "LOGIN "), rest])
+  line = concat([each("", "IDENTIFY ", "IDENTIFY f1 pipi ", "RELABEL f1 ", "LOGIN "), rest])
   _ = parse_command(line) catch _ {}
   _ = parse_login(line) catch _ {}
 }

@@ -84,6 +84,7 @@ fn respond(
 
   match protocol.parse_command(line) {
     :publish(statement) => publish(site, member, statement)
+    :relabel(wrong, right) => relabel(site, member, wrong, right)
     :subscribe(group) => "OK {feed.subscribe(edit connection, site, state, group)}"
     :unsubscribe(group) => {
       feed.unsubscribe(group)
@@ -148,11 +149,30 @@ fn publish(site: Site, member: Member, statement: Statement) -> Text fails Refus
     rules.no_caller(),
     (state, _) => state.record(member.name, statement, site.tree, site.backlog),
   ) catch error.Error(failure) {
-    Log.line("can't save an opinion: {failure}")
-    fail if failure.had_no_effect() { Refusal.try_later } else { Refusal.maybe_saved }
+    fail report_failed_save(failure)
   }
 
   "OK {revision}"
+}
+
+// The opinion is looked up and moved in one change, so that neither a crash nor the sorter's other
+// connections can come in between.
+fn relabel(site: Site, member: Member, wrong: Name, right: Name) -> Text fails Refusal {
+  if not member.is_sorter { fail Refusal.not_a_sorter }
+  revision = database.change(
+    rules.no_caller(),
+    (state, _) => state.relabel(member.name, wrong, right, site.tree, site.backlog),
+  ) catch error.Error(failure) {
+    fail report_failed_save(failure)
+  }
+
+  "OK {revision}"
+}
+
+// Logs the failure, and returns what to tell the sorter.
+fn report_failed_save(failure: error.Error) -> Refusal {
+  Log.line("can't save an opinion: {failure}")
+  if failure.had_no_effect() { :try_later } else { :maybe_saved }
 }
 
 // The listener calls this whenever a connection ends, unless handle_connection returned normally.
