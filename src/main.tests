@@ -675,6 +675,7 @@ type Links = List<(Group, Group)>
 
 type Step =
   | say(Sorter, Label, Group?, SmallRevision?)
+  | relabel(Link, wrong: Label, right: Label)
   | toggle(Group)
   | list(Group)
   | next(Link, Group?)
@@ -716,14 +717,29 @@ fn subscribe_as_modeled(edit specialist: Specialist, name: Str, branch: Group, r
   expect specialist.trays[branch] == rules.tray(branch)
 }
 
-// The opinions have gone from `before` to `rules`, for one find at most.
-fn expect_up_to_date(edit specialist: Specialist, name: Str, before: Model, rules: Model) {
+// The opinions have gone through these stages, each of which changed one find at most.
+fn expect_up_to_date(edit specialist: Specialist, name: Str, stages: [Model]) {
   heard = ping(edit specialist, name)
-  for branch, tray in specialist.trays {
-    expect tray == rules.tray(branch)
-    expect heard.lines().filter(notice => notice.words().get(1) == branch.name).join("\n")
-      == Label.all.flat_map(find => rules.notices(before, branch, find.name)).join("\n")
+  for branch, tray in specialist.trays { expect tray == stages[stages.size - 1].tray(branch) }
+
+  // All the notices for one stage come before any for the next.
+  var unread = heard.lines()
+  for stage in 1..stages.size {
+    (before, rules) = (stages[stage - 1], stages[stage])
+    due = specialist.trays.map((branch, _) => {
+      (branch, Label.all.flat_map(find => rules.notices(before, branch, find.name)))
+    })
+
+    count = due.sum(((_, notices)) => notices.size)
+    for (branch, notices) in due {
+      told = unread.first_items(count).filter(notice => notice.words().get(1) == branch.name)
+      expect told.join("\n") == notices.join("\n")
+    }
+
+    unread.remove_range(0, count)
   }
+
+  expect unread.is_empty()
 }
 
 fn expect_shown(rules: Model, find: Str) {
@@ -798,6 +814,25 @@ fn say(edit rules: Model, person: Sorter, find: Str, group: Group?, number: Smal
   expect_shown(rules, find)
 }
 
+// Adds a stage for each statement that the command makes.
+fn relabel(edit rules: Model, edit stages: List<Model>, link: Link, wrong: Str, right: Str) {
+  sorter = rules.team.name_of(link.person) else return
+  corrections = rules.corrections(sorter, wrong, right)
+  reply = send(connection_of(link), "RELABEL {wrong} {right}")
+  if rules.team.listing(link.person) is :retired {
+    expect reply == "ERR not_a_sorter"
+  } else {
+    expect reply == (corrections.last().map(said => "OK {said.revision}") else "ERR no_opinion")
+    for said in corrections {
+      rules.history.push(said)
+      rules.holds.retain((holder, held) => holder.person != link.person or held != said.find)
+      stages.push(rules)
+    }
+  }
+
+  for find in [wrong, right] { expect_shown(rules, find) }
+}
+
 // Val subscribes to nothing, so no notice comes between her replies.
 const specialists_on_file = "sue tom val"
 
@@ -855,9 +890,11 @@ fn expect_model_to_agree(family: Family, quorum: Int, steps: [Step]) {
     var rules = Model { family, quorum }
     var sue = start_as_modeled(rules), tom = Specialist {}
     for step in steps {
-      var before = copy rules
+      var stages: List<Model> = [rules]
       match step {
         :say(sorter, find, group, number) => say(edit rules, sorter, find.name, group, number)
+        :relabel(link, wrong, right) =>
+          relabel(edit rules, edit stages, link, wrong.name, right.name)
         :toggle(branch) if tom.trays.has(branch) => {
           expect send("tom", "UNSUBSCRIBE {branch.name}") == "OK"
           tom.trays.swap_remove(branch)
@@ -876,12 +913,13 @@ fn expect_model_to_agree(family: Family, quorum: Int, steps: [Step]) {
           if relisted is some((person, listing)) { relist(edit rules, person, listing) }
           sue = start_as_modeled(rules)
           tom = Specialist {}
-          before = rules
+          stages.clear()
         }
       }
 
-      expect_up_to_date(edit sue, "sue", before, rules)
-      expect_up_to_date(edit tom, "tom", before, rules)
+      stages.push(rules)
+      expect_up_to_date(edit sue, "sue", stages)
+      expect_up_to_date(edit tom, "tom", stages)
       expect_waiting(rules, none)
     }
   })
@@ -911,6 +949,23 @@ test "the broker agrees with the model while finds are held" (quorum: SmallRevis
   steps = looks.flat_map(((speaker, find, group, link, branch, releaser)) => {
     ending: Step = if releaser is some(other) { :release(other) } else { :list(branch else :fish) }
     [Step.say(speaker, find, group, none), :next(link, branch), ending]
+  })
+
+  expect_model_to_agree(Family.sample(), quorum, steps)
+}
+
+// In each round one sorter speaks, one connection asks for a find, and that sorter moves an
+// opinion.
+type Corrections = List<(Link, Label, Group?, SmallRevision?, Link, Label, Label)>
+  where it.size <= 12
+
+// The steps above seldom have a sorter move an opinion that they really have.
+test "the broker agrees with the model while labels are corrected" (
+  quorum: SmallRevision,
+  corrections: Corrections,
+) {
+  steps = corrections.flat_map(((link, find, group, number, asker, wrong, right)) => {
+    [Step.say(link.person, find, group, number), :next(asker, none), :relabel(link, wrong, right)]
   })
 
   expect_model_to_agree(Family.sample(), quorum, steps)

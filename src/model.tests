@@ -142,6 +142,15 @@ pub fn Model.next(edit self, link: Link, sorter: Str, branch: Group?) -> Text? {
   find
 }
 
+// What a RELABEL says on its sorter's behalf, in order. That's nothing if they have no opinion.
+pub fn Model.corrections(self, sorter: Str, wrong: Str, right: Str) -> List<Said> {
+  mistyped = @latest(sorter, wrong) else return []
+  if mistyped.group is none { return [] }
+  withdrawal = Said { ..mistyped, revision: mistyped.revision + 1, group: none }
+  moved = Said { ..mistyped, find: right, revision: (@latest(sorter, right)?.revision else 0) + 1 }
+  if wrong == right { [moved] } else { [withdrawal, moved] }
+}
+
 // The finds that are in a branch, and those that are disputed across its edge.
 pub data Tray { inside: Set<Text> = Set(), disputed: Set<Text> = Set() }
 
