@@ -1399,6 +1399,113 @@ test "a long list of waiting finds is of one moment, has no notice inside it, an
   })
 }
 
+// ## Corrections in races and failures
+
+// Runs the lines at about the same time, each on its own connection, and returns their replies.
+fn send_at_once(lines: [(Str, Str)]) -> List<Text> {
+  simulate(only: [], () => tasks.map(lines, ((connection, line)) => {
+    wait(Duration.from_ms(Sim.below(4)))
+    send(connection, line)
+  }))
+}
+
+test "an opinion that two connections move at once goes to just one label" {
+  with_server("--quorum 1", () => {
+    log_in(["ana", "sue"])
+    log_in_again("ana again", "ana")
+    identify(["ana"], "f1 snapper")
+    replies = send_at_once([("ana", "RELABEL f1 f2"), ("ana again", "RELABEL f1 f3")])
+
+    expect replies.sorted() == ["ERR no_opinion", "OK 1"]
+    winner = if replies[0] == "OK 1" { "f2" } else { "f3" }
+    expect send("sue", "SUBSCRIBE fish") == "ENTER fish {winner} snapper 1\nOK 1"
+  })
+}
+
+test "a correction moves the latest opinion, even one that's still being saved" {
+  (line, reply, shown) = each(
+    ("IDENTIFY f1 pipi", "OK 1", "OPINION ana pipi 1\nOK -"),
+    ("WITHDRAW f1", "ERR no_opinion", "ERR no_such_find"),
+  )
+  with_server(() => {
+    log_in(["ana"])
+    log_in_again("ana again", "ana")
+    identify(["ana"], "f1 snapper")
+    set_disk_fault(:slow(5s))
+    expect send("ana again", line) == ""
+    expect send("ana", "RELABEL f1 f2") == ""
+
+    set_disk_fault(:ok)
+    wait(20s)
+    expect receive("ana again") == "OK 2" and receive("ana") == reply
+    expect send("ana", "SHOW f2") == shown
+  })
+}
+
+test "nobody sees a correction half done" {
+  with_server("--quorum 3", () => {
+    log_in(["ana", "ben", "cam", "sue"])
+    log_in_again("ben again", "ben")
+    identify(["ana"], "f2 mussel")
+    expect send("ben", "NEXT\nIDENTIFY f1 mussel") == "OK f2\nOK 1"
+
+    // The withdrawal, the opinion and the end of Ben's hold all come at one moment.
+    replies = send_at_once([("ben again", "RELABEL f1 f2"), ("sue", "WAITING")])
+    after = "FIND f2 - -\nOK 1"
+    expect replies[0] == "OK 1"
+    expect replies[1] == "FIND f1 - -\nFIND f2 - ben\nOK 2" or replies[1] == after
+    expect send("sue", "WAITING") == after
+    expect send("cam", "NEXT") == "OK f2"
+  })
+}
+
+test "a correction that can't be saved changes neither label, and ends no hold" {
+  with_server(() => {
+    log_in(["ana", "ben", "sue"])
+    identify(["ana"], "f2 mussel")
+    expect send("ben", "NEXT\nIDENTIFY f1 mussel") == "OK f2\nOK 1"
+    expect send("sue", "SUBSCRIBE mussel") == "OK 0"
+
+    set_disk_fault(:full)
+    expect send("ben", "RELABEL f1 f2") == "ERR try_later"
+    expect send("ben", "RELABEL f3 f2") == "ERR no_opinion"
+    expect send("sue", "WAITING") == "FIND f1 - -\nFIND f2 - ben\nOK 2"
+
+    set_disk_fault(:ok)
+    wait(10s)
+    expect send("ben", "RELABEL f1 f2") == "OK 1"
+    expect receive("sue") == "ENTER mussel f2 mussel 1"
+  })
+}
+
+// This runs many times, with a crash, a power loss, a full disk or a failed sync at each step.
+test "whatever fails, a corrected opinion is under just one of its labels" {
+  with_server("--quorum 1", () => {
+    log_in(["ana", "sue"])
+    identify(["ana"], "f1 snapper")
+    expect send("sue", "SUBSCRIBE fish") == "ENTER fish f1 snapper 1\nOK 1"
+    reply = simulate(() => send("ana", "RELABEL f1 f2"))
+
+    // If Ana got no reply, a slow disk may still be saving her correction.
+    if reply.is_empty() { wait(10s) }
+    heard = send("sue", "PING")
+
+    log_in(["tom"])
+    shown = send("tom", "SHOW f1\nSHOW f2")
+    if shown == "OPINION ana snapper 1\nOK snapper\nERR no_such_find" {
+      expect reply != "OK 1" and not heard.contains("fish")
+    } else {
+      expect shown == "OPINION ana - 2\nOK -\nOPINION ana snapper 1\nOK snapper"
+      expect reply != "ERR try_later"
+
+      // If Sue is still connected, she has heard about both labels.
+      if heard.ends_with("OK") {
+        expect heard == "LEAVE fish f1 - 0\nENTER fish f2 snapper 1\nOK"
+      }
+    }
+  })
+}
+
 // ## Connections
 
 test "a member's typo is refused without ending their connection, unless it's too long to read" {
