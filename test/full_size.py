@@ -2,8 +2,8 @@
 # Fills the built broker with as many finds as it holds while specialists listen, kills it, and
 # checks that it comes back with the same counts, and keeps them right for specialists who join while
 # finds are moving. Then it renames a sorter, which has to stop the broker from starting. Last, it
-# raises the quorum so that every find is waiting, and hands out second looks. The test runner sets
-# PROGRAM and PORT.
+# raises the quorum so that every find is waiting, hands out second looks and corrects labels. The
+# test runner sets PROGRAM and PORT.
 import os
 import socket
 import subprocess
@@ -211,6 +211,39 @@ def take_second_looks(seen_once):
     assert ask_promptly(zoe, "NEXT p2_species1") == "OK f0"
 
 
+# There's no room for the right label, so the opinion has to stay under the wrong one.
+def refuse_a_new_label():
+    client, new_label = Client("s1"), "x" * 200
+    assert client.ask(f"RELABEL f20002 {new_label}") == "ERR no_opinion"
+    assert client.ask(f"RELABEL f20001 {new_label}") == "ERR full"
+    assert [client.ask("SHOW f20001"), client.read()] == ["OPINION s1 p1_species1 1", "OK -"]
+    assert client.ask(f"SHOW {new_label}") == "ERR no_such_find"
+
+
+# Fifty sorters at once move opinions to finds that someone else took for the same species, which
+# makes the quorum.
+def correct_labels():
+    mistyped = [n for n in range(20_001, 80_000, PHYLA) if n // SPECIES % 2 == 0]
+
+    def correct_share(sorter):
+        client, finds = Client(f"s{sorter}"), [n for n in mistyped if n % SORTERS == sorter]
+        client.send("\n".join(f"RELABEL f{n} f{n + SPECIES}" for n in finds))
+        for _ in finds:
+            assert client.read() == "OK 1"
+
+    sue, tray = Client("sue"), set()
+    assert sue.ask("SUBSCRIBE p1_level0") == "OK 0"
+    with ThreadPoolExecutor(SORTERS) as pool:
+        list(pool.map(correct_share, range(1, SORTERS, PHYLA)))
+    sue.send("PING")
+    assert follow(sue, tray) == "OK" and tray == {f"f{n + SPECIES}" for n in mistyped}
+
+    # Every sorter has an opinion of f0.
+    client = Client("s7")
+    assert ask_promptly(client, "RELABEL f0 f90002") == "OK 1"
+    assert ask_promptly(client, "RELABEL f90002 f0") == "OK 3"
+
+
 write_files()
 server = start()
 try:
@@ -235,5 +268,7 @@ try:
     server = start(quorum=2)
     seen_once = timed("listing every find as waiting", list_waiting)
     timed("second looks by all the sorters", lambda: take_second_looks(seen_once))
+    refuse_a_new_label()
+    timed("correcting labels", correct_labels)
 finally:
     server.kill()
