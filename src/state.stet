@@ -48,6 +48,8 @@ pub State is saved_state.Stored {
 
 // Whether one of the changes after number `since` is about this find.
 fn State.lists(self, label: Name, since: Int) -> Bool {
+  claim result == any number in since + 1..=@latest_change { @changes.row(number)?.find == label }
+
   for number in since + 1..=@latest_change {
     if @changes.read(number, change => change.find == label) == true { return true }
   }
@@ -126,10 +128,7 @@ pub fn State.record(
   // **Notices.** It lists one change, which has the find's opinions as they were and as they are.
   claim if succeeds {
     @latest_change == old @latest_change + 1
-      and @changes.row(@latest_change) is some(change)
-      and change.find == statement.find
-      and change.before == (old self).counted_for(statement.find, family)
-      and change.after == @counted_for(statement.find, family)
+      and @lists_edit(@latest_change, statement.find, old self, family)
   }
 
   // The earlier changes stay as they are, apart from those that are now too old.
@@ -185,6 +184,63 @@ pub fn State.relabel(
   family: Tree,
   backlog: Backlog,
 ) -> Revision fails Refusal {
+  // **Corrections.** It's refused just when there's no opinion to move or no room for it, and then
+  // neither label changes.
+  spec mistyped = (old self).opinion_of(wrong, sorter)
+  claim if mistyped?.group is none {
+    fails Refusal.no_opinion
+  } else if (old @finds).size() >= max_finds and not (old @finds).has(right) {
+    fails Refusal.full
+  } else {
+    succeeds and result == ((old self).opinion_of(right, sorter)?.revision else 0) + 1
+  }
+
+  claim if fails { identical(self, old self) }
+
+  // The opinion counts under the right label, whatever the wrong one is.
+  claim if succeeds {
+    @opinion_of(right, sorter) == Opinion { revision: result, group: mistyped?.group }
+  }
+
+  claim if succeeds and wrong != right {
+    mistyped is some(held)
+      and @opinion_of(wrong, sorter) == Opinion { revision: held.revision + 1, group: none }
+  }
+
+  // **Nobody else.** No other opinion changes, and so no outsider's comes to count.
+  claim every label: Name {
+    every other: Text {
+      (other == sorter and (label == wrong or label == right))
+        or @opinion_of(label, other) == (old self).opinion_of(label, other)
+    }
+  }
+
+  claim every people: Set<Text> {
+    if (old self).counts_only(people) { @counts_only(people) }
+  }
+
+  // No other find is made or changed.
+  claim every label: Name {
+    label == wrong or label == right or identical(@finds.row(label), (old @finds).row(label))
+  }
+
+  // **Notices.** It lists a change for the wrong label and then one for the right, or just one if
+  // they're the same. So a client that was up to date isn't cut off, however small the backlog is.
+  claim if succeeds {
+    @latest_change == old @latest_change + (if wrong == right { 1 } else { 2 })
+      and @lists_edit(old @latest_change + 1, wrong, old self, family)
+      and @lists_edit(@latest_change, right, old self, family)
+  }
+
+  // **Running count.** No count is put out of step, however far behind it is.
+  claim every subscription: Subscription {
+    every position: Int {
+      if (old self).accounts_for(subscription, position, family) {
+        @accounts_for(subscription, position, family)
+      }
+    }
+  }
+
   group = @finds.get(wrong)?.opinions.get(sorter)?.group else fail Refusal.no_opinion
   @check_room(right)
   opinion = Statement { find: right, group, revision: none }
@@ -232,6 +288,15 @@ pub spec fn State.counts_only(self, people: Set<Text>) -> Bool {
 
 pub spec fn State.opinion_of(self, find: Name, sorter: Str) -> Opinion? {
   (try @finds.row(find)).opinions.get(sorter)
+}
+
+// Whether the change with this number has the find's opinions as they were `earlier` and as they
+// are.
+spec fn State.lists_edit(self, number: Int, find: Name, earlier: State, family: Tree) -> Bool {
+  @changes.row(number) is some(change)
+    and change.find == find
+    and change.before == earlier.counted_for(find, family)
+    and change.after == @counted_for(find, family)
 }
 
 spec fn State.entries_of(self, find: Name) -> [MapEntry<Text, Opinion>] {

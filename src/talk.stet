@@ -158,6 +158,27 @@ fn publish(site: Site, member: Member, statement: Statement) -> Text fails Refus
 // The opinion is looked up and moved in one change, so that neither a crash nor the sorter's other
 // connections can come in between.
 fn relabel(site: Site, member: Member, wrong: Name, right: Name) -> Text fails Refusal {
+  // **Never lost.** The sorter gets an OK only once the move has been made and is on disk.
+  claim if succeeds {
+    any saved_state.Database<State>.change<Revision>(_, _) returned revision {
+      result == "OK {revision}"
+    }
+  }
+
+  claim if succeeds {
+    any State.relabel(_, _, _, _, _, _) returned revision { result == "OK {revision}" }
+  }
+
+  // **Corrections.** It's one change, so the two labels are saved together or not at all.
+  claim saved_state.Database<State>.change<Revision>.calls.size <= 1
+  claim before State.relabel(_, sorter, from, to, family, _) {
+    member.is_sorter
+      and sorter == member.name
+      and from == wrong
+      and to == right
+      and identical(family, site.tree)
+  }
+
   if not member.is_sorter { fail Refusal.not_a_sorter }
   revision = database.change(
     rules.no_caller(),
