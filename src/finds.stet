@@ -65,6 +65,7 @@ pub fn Find.lineages(self, family: Tree) -> List<Lineage> {
   var lineages = List<Lineage>()
   opinions = @opinions.values()
   for done, opinion in opinions {
+    // It has the lineage of each opinion so far that names a group.
     invariant lineages == lineages_of(opinions[..done], family)
 
     if opinion.group is some(group) { lineages.push(family.lineage(group)) }
