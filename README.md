@@ -18,7 +18,7 @@ A broker that routes excavated shells and bones by the sorters' current agreemen
 | `--tree FILE` | One group on each line, indented with spaces under the group that it's in. `#` begins a comment. |
 | `--members FILE` | One person on each line: a name, 1 for a sorter or 0 for a specialist, and a token. Make real tokens with `openssl rand -hex 16`. |
 | `--quorum N` | The fewest opinions that can place a find in a group. It's 2 by default. |
-| `--backlog N` | How many changes a subscriber may fall behind before being cut off. It's 100,000 by default. Each change takes about 20 bytes of memory for each opinion of its find, so lower this if many sorters see every find. |
+| `--backlog N` | How many changes a subscriber may fall behind before being cut off. It's 100,000 by default, and a `RELABEL` is two. Each change takes about 20 bytes of memory for each opinion of its find, so lower this if many sorters see every find. |
 | `--data DIR` | Where opinions are saved. It's `data` by default. |
 
 The connection isn't encrypted, so have distant specialists come through an SSH tunnel, a VPN or a TLS proxy.
@@ -65,6 +65,14 @@ That find now needs another look, and so does one that only ana has seen. cy ask
     cy>  NEXT bivalve
     cy   OK -
 
+ben also looks at tp2-15, but mistypes its label. He corrects that in one step:
+
+    ben> IDENTIFY tp2-51 paphies
+    ben  OK 1
+    ben> RELABEL tp2-51 tp2-15
+    ben  OK 1
+    sue  ENTER bivalve tp2-15 paphies 2
+
 ## Changing the members
 
 Edit the members file, and restart the broker. Opinions belong to a name, and names are compared exactly, so `Ana` isn't `ana`. The broker won't start while a current opinion that names a group belongs to a name that isn't in the file. It exits with code 2 and changes no opinion, and standard error gives the name and one such find. Put the name back, with either role, and every answer is as it was.
@@ -86,12 +94,14 @@ A find is *waiting* for a branch while an opinion supports the branch, and its a
 A connection *holds* the find that `NEXT` gave it, and nobody else is given that find meanwhile. It holds one at most, though a sorter may have several connections. A hold has no time limit, and ends only when:
 
 - the connection sends `NEXT` or `RELEASE`,
-- the holder identifies or withdraws the find, on any of their connections, or
+- the holder identifies or withdraws the find, or moves an opinion to it with `RELABEL`, on any of their connections, or
 - the connection ends, or the broker stops.
 
 It stays even if the find stops waiting, and stops nobody from identifying or withdrawing.
 
 `NEXT` may have to look at every find, and other connections wait while it does. With 200,000 finds of up to ten opinions each, that takes from a few milliseconds to about half a second.
+
+A dig that was begun with an older broker may have a label with a character that's now refused, such as an invisible one. `WAITING` lists that find and `NEXT` gives it out, but every command that names it gets `ERR bad_arguments`, even `WITHDRAW` and `RELABEL`. So its opinions go on counting as they are, and a sorter can't pass on it. To get past it, leave one connection holding it, and work on another. That has to be done again whenever the holding connection ends.
 
 ## The protocol
 
@@ -104,6 +114,7 @@ A client may send many commands without waiting, and each reply is sent as soon 
 | `LOGIN token` | `OK name role`. This comes first, and if it's refused the connection is closed. |
 | `IDENTIFY find group [revision]` | `OK revision`, once it's on disk. It's for sorters, and replaces their earlier opinion of the find. |
 | `WITHDRAW find [revision]` | The same, and leaves them with no opinion. |
+| `RELABEL wrong right` | `OK revision`, with the revision under `right`, once it's on disk. It's for sorters, and moves their opinion: it's withdrawn under `wrong`, and then replaces anything they'd said under `right`, which may be a new label. Both are saved together, and each revision goes up by one. If they have no opinion that names a group under `wrong`, it's `ERR no_opinion`. If the two labels are the same, the opinion stays. |
 | `SUBSCRIBE branch` | A notice for each find that's already in the branch or disputed, and then `OK count`. |
 | `UNSUBSCRIBE branch` | `OK` |
 | `SHOW find` | `OPINION sorter group revision` for each sorter, and then `OK agreed-group`. |
@@ -117,7 +128,7 @@ A notice is `EVENT branch find agreed-group count`. The event is `ENTER`, `LEAVE
 
 A *revision* numbers one sorter's opinions of one find, and the highest counts whenever it arrives. A sorter may give any from 1 to 9 × 10^18. A program on a poor link should send one, such as the time, so that it can safely send again. Without one, an opinion gets the next number when the broker comes to it, even if that's past the limit. So without numbers, an upload that's still running can replace a correction that was sent on another connection, even after the correction got `OK`.
 
-`ERR` is followed by a word from [src/refusal.stet](src/refusal.stet). After `ERR maybe_saved` or no reply, an opinion may or may not have been saved. If the broker ends a connection, it tries to send `BYE` and one of `behind`, `busy`, `shutdown`, `timeout` or `too_long`.
+`ERR` is followed by a word from [src/refusal.stet](src/refusal.stet). After `ERR maybe_saved` or no reply, an opinion may or may not have been saved. A `RELABEL` that was saved gets `ERR no_opinion` if it's sent again, unless there's an opinion under `wrong` once more. If the broker ends a connection, it tries to send `BYE` and one of `behind`, `busy`, `shutdown`, `timeout` or `too_long`.
 
 ## What's proved
 
@@ -131,10 +142,11 @@ The proofs take the store library's word for how its tables work, and that a cha
 | Nobody else | An opinion is recorded only under the name of the sorter who logged in on that connection, and touches no other opinion. A connection doesn't fetch the saved opinions until it has logged in. | That a token gives the right name and role is only tested. |
 | Members only | The broker starts serving only after a check of the saved opinions in which every one that names a group belongs to a member. Recording a member's statement keeps that true. A sorter is reported as missing only if they aren't a member and their opinion of the reported find names a group. Nothing is recorded until the broker serves. | That the check is given all that was saved, that the members are the file's names, and that a token gives one of them, are only tested. So are the exit code, the message, and the answers once the name is put back. |
 | Broad opinions | Adding an opinion, or changing one, never takes a find out of the group that it names, and never starts a dispute over a narrower group. It takes the find out of a narrower group only if the sorter's earlier opinion was supporting that group. | |
-| Any order | The same numbered statements, in any order and with any repeats, leave each find with the same opinions. The same opinions give the same agreed group and the same disputes. With the same withdrawals too, a find waits for the same branches, and has been seen by as many sorters. | It leaves out a broker that fills up, and statements with no revision, which count in the order that the broker comes to them. |
+| Any order | The same numbered statements, in any order and with any repeats, leave each find with the same opinions. The same opinions give the same agreed group and the same disputes. With the same withdrawals too, a find waits for the same branches, and has been seen by as many sorters. | It leaves out a broker that fills up, and `RELABEL` and statements with no revision, which count in the order that the broker comes to them. |
 | Notices | Each recorded statement is listed as one change, with the find's opinions before and after. A subscription that's given a change reports exactly the entering, leaving, disputing and settling that happened. | Putting those into words, and sending each once and in order, is only tested. |
 | Running count | A subscription's count starts as the finds in its branch. However many opinions are then recorded, it equals the finds in the branch again once its connection has caught up. If a change that it needs is no longer kept, catching up fails instead. | These are claims on each step: subscribing, recording, catching up and unsubscribing. That a connection takes those steps whenever it should, on states that the store gives it in order, is only tested. So are the number that's printed and the `BYE behind`. |
 | Never lost | The `OK` for a statement is made only after the statement has been recorded and the store has saved the change, and has the revision that was recorded. No save drops an opinion or replaces it with an earlier one, or with the loser of a tie. | Sending that reply, and recovery after a crash or a disk failure, are only tested. |
+| Corrections | Moving an opinion leaves it under the right label, and a withdrawal under the wrong one if that's another label, each with the next revision. It touches no other opinion. It's refused as `no_opinion` just when the sorter has none to move, and otherwise as `full` just when there's no room for the right label. Neither refusal changes anything. The move is one save, and its `OK` is made only after that save. It lists the wrong label's change and then the right one's, and both are kept, however small the backlog. | Reading the command, that a sorter's command gets this far, sending the notices, and recovery after a crash or a disk failure are only tested. |
 | Waiting | A find is taken to be waiting for a branch, or for any, just when the rule above says so. | That `WAITING` lists those finds, in order and with their holders, is only tested. |
 | Second looks | `NEXT` chooses the first waiting find that nobody holds and that's new to the sorter, and chooses none only if there's no such find. It goes by the latest saved opinions, and never waits between ending the old hold and taking the new one. Nothing else makes a hold, and a refused `NEXT` changes none. | Reading the command and wording its reply are only tested. |
 | Holds | A hold stands only until its sorter's opinion or withdrawal of the find is among the saved ones. Taking a find, or ending a connection's hold, leaves the holds on other finds as they are. | That `RELEASE` and the end of a connection do end its hold is only tested. So is that each connection has a number of its own. |
@@ -143,13 +155,14 @@ Two of these are also checked on every save, which is refused if it would lose a
 
 ## What's tested
 
-- The whole server is compared with a plain model, reply by reply and notice by notice, on generated trees. Between steps it may be stopped, killed or lose power, and come back with another tree or quorum, or with a sorter renamed, retired or removed. Each sorter has two connections, which take and release finds.
+- The whole server is compared with a plain model, reply by reply and notice by notice, on generated trees. Between steps it may be stopped, killed or lose power, and come back with another tree or quorum, or with a sorter renamed, retired or removed. Each sorter has two connections, which take and release finds and correct labels.
 - Opinions arrive in the middle of long listings, both in set orders and in races.
 - Sorters ask for finds all at once, while the disk is slow or full, and on connections that end in five different ways.
-- A save meets a crash, a power loss, a full disk or a failed sync at each of its steps.
+- Two connections move one opinion at once, and one moves an opinion that's still being saved.
+- A save meets a crash, a power loss, a full disk or a failed sync at each of its steps, both for a statement and for a `RELABEL`.
 - A crash in the middle of an upload takes no reply or notice that came before the last save.
 - No token is sent to anyone, logged or saved.
-- test/full_size.py runs the built broker with 200 sorters and 200,000 finds, has specialists join while finds are being rerouted, and renames a sorter. Then it lists all 200,000 as waiting, and has every sorter ask for second looks, each of which has to come within a second.
+- test/full_size.py runs the built broker with 200 sorters and 200,000 finds, has specialists join while finds are being rerouted, and renames a sorter. Then it lists all 200,000 as waiting, and has every sorter ask for second looks, each of which has to come within a second. Last, fifty sorters correct labels at once, and one is refused a new label since the broker is full.
 
 ## The code
 
