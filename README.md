@@ -132,26 +132,33 @@ A *revision* numbers one sorter's opinions of one find, and the highest counts w
 
 ## What's proved
 
-The proofs take the store library's word for how its tables work, and that a change is on disk when it says so.
+The proofs are about what the broker decides and saves. They take the store library's word for how its tables work, and that a change is on disk when it says so. They don't say how soon an answer comes, or rule out a panic.
 
-| Rule | What's proved | Where the proof stops |
+For every rule, these parts are only tested:
+
+- reading the options, the tree's indentation and the members file,
+- that a token gives the right name and role, and that a wrong one is refused,
+- reading a command, and that a good one isn't refused before its rule is applied,
+- wording the replies and notices, and sending each once and in order, and
+- what happens in a crash or when the disk fails.
+
+| Rule | What's proved | What else is left out |
 |-|-|-|
-| The tree | Each group's lineage is its parent's lineage and its own name. So comparing lineages, as the other proofs do, is the same as following parents. | That the parents match the outline's indentation is only tested. |
-| Most specific | The agreed group is the most specific one with enough support, and is in the tree. A find is counted in that group's branch and those above it, and in no others. | That `SHOW` and the notices name that group is only tested. |
-| Latest | When a sorter's statement is recorded, it's refused as `superseded` just when the sorter's opinion has a higher revision, or the same one and a name that sorts later, and as `full` just when there's no room for a new find. Otherwise it becomes their opinion. Neither refusal changes anything. | Reading the statement from the line is only tested. So is that a good statement gets this far, and what happens when the disk fails. |
-| Nobody else | An opinion is recorded only under the name of the sorter who logged in on that connection, and touches no other opinion. A connection doesn't fetch the saved opinions until it has logged in. | That a token gives the right name and role is only tested. |
-| Members only | The broker starts serving only after a check of the saved opinions in which every one that names a group belongs to a member. Recording a member's statement keeps that true. A sorter is reported as missing only if they aren't a member and their opinion of the reported find names a group. Nothing is recorded until the broker serves. | That the check is given all that was saved, that the members are the file's names, and that a token gives one of them, are only tested. So are the exit code, the message, and the answers once the name is put back. |
-| Broad opinions | Adding an opinion, or changing one, never takes a find out of the group that it names, and never starts a dispute over a narrower group. It takes the find out of a narrower group only if the sorter's earlier opinion was supporting that group. | |
-| Any order | The same numbered statements, in any order and with any repeats, leave each find with the same opinions. The same opinions give the same agreed group and the same disputes. With the same withdrawals too, a find waits for the same branches, and has been seen by as many sorters. | It leaves out a broker that fills up, and `RELABEL` and statements with no revision, which count in the order that the broker comes to them. |
-| Notices | Each recorded statement is listed as one change, with the find's opinions before and after. A subscription that's given a change reports exactly the entering, leaving, disputing and settling that happened. | Putting those into words, and sending each once and in order, is only tested. |
-| Running count | A subscription's count starts as the finds in its branch. However many opinions are then recorded, it equals the finds in the branch again once its connection has caught up. If a change that it needs is no longer kept, catching up fails instead. | These are claims on each step: subscribing, recording, catching up and unsubscribing. That a connection takes those steps whenever it should, on states that the store gives it in order, is only tested. So are the number that's printed and the `BYE behind`. |
-| Never lost | The `OK` for a statement is made only after the statement has been recorded and the store has saved the change, and has the revision that was recorded. No save drops an opinion or replaces it with an earlier one, or with the loser of a tie. | Sending that reply, and recovery after a crash or a disk failure, are only tested. |
-| Corrections | Moving an opinion leaves it under the right label, and a withdrawal under the wrong one if that's another label, each with the next revision. It touches no other opinion. It's refused as `no_opinion` just when the sorter has none to move, and otherwise as `full` just when there's no room for the right label. Neither refusal changes anything. The move is one save, and its `OK` is made only after that save. It lists the wrong label's change and then the right one's, and both are kept, however small the backlog. | Reading the command, that a sorter's command gets this far, sending the notices, and recovery after a crash or a disk failure are only tested. |
-| Waiting | A find is taken to be waiting for a branch, or for any, just when the rule above says so. | That `WAITING` lists those finds, in order and with their holders, is only tested. |
-| Second looks | `NEXT` chooses the first waiting find that nobody holds and that's new to the sorter, and chooses none only if there's no such find. It goes by the latest saved opinions, and never waits between ending the old hold and taking the new one. Nothing else makes a hold, and a refused `NEXT` changes none. | Reading the command and wording its reply are only tested. |
-| Holds | A hold stands only until its sorter's opinion or withdrawal of the find is among the saved ones. Taking a find, or ending a connection's hold, leaves the holds on other finds as they are. | That `RELEASE` and the end of a connection do end its hold is only tested. So is that each connection has a number of its own. |
+| Most specific | The agreed group is the most specific one in the tree with enough support. A find is counted in that group's branch and those above it, and in no others. | |
+| Latest | A sorter's valid `IDENTIFY` or `WITHDRAW` is `superseded` if their saved opinion has a higher revision, or the same one and a group that sorts later. It's `full` if there's no room for a new find. Neither refusal changes anything. Otherwise it replaces what they'd said of the find. | |
+| Nobody else | An opinion is saved only under the name of the sorter who logged in, and changes nobody else's. A connection reads no opinions until it has logged in. | |
+| Members only | The broker serves nobody, and saves no opinion, until it has checked that every opinion that counts is a member's. Whatever a member then says, that stays true. The check finds a name missing only if it has an opinion that counts. | It's only tested that the check is given all that was saved, that a refused start exits with 2, and that every answer is as it was once the name is put back. |
+| Broad opinions | Naming a group never takes a find out of that group, or starts a dispute over a narrower one. It takes the find out of a narrower group only if your earlier opinion supported that group. | |
+| Any order | The same numbered opinions and withdrawals, in any order and with any repeats, give each find the same agreed group and disputes. It also waits for the same branches, and has been seen by as many sorters. | This doesn't hold for `RELABEL`, for opinions with no revision, or once the broker is full. There the order matters. |
+| Notices | Each opinion or withdrawal that's accepted adds one change to the backlog. From that change, a subscription works out exactly the entering, leaving, disputing and settling that happened. | |
+| Running count | Your count starts as the finds in your branch, and equals them again each time your connection catches up with the backlog. If it has fallen too far behind, catching up fails, and gives no wrong count. | It's only tested that a connection catches up whenever it should, without going back to older opinions, and is cut off with `BYE behind` when it can't. |
+| Never lost | `OK` to an opinion, a withdrawal or a `RELABEL` comes only once it's saved, and gives the saved revision. No save drops an opinion, or replaces it with an earlier one or the loser of a tie. | |
+| Corrections | `RELABEL` puts your opinion under the right label and, if the labels differ, a withdrawal under the wrong one. Each gets its next revision, both are in one save, and no other opinion changes. The backlog keeps both changes, the wrong label's first, however small it is. It's `no_opinion` just when you have none to move, and otherwise `full` just when there's no room for the right label. Neither refusal changes anything. | |
+| Waiting | A find counts as waiting just when "Second looks", above, says that it is. | It's only tested that `WAITING` lists those finds, in order and with their holders. |
+| Second looks | `NEXT` ends your old hold, and chooses the first waiting find that nobody holds and that's new to you, going by the latest saved opinions. It chooses none only if there's no such find. No other connection can act in between. Nothing else makes a hold, and a refused `NEXT` changes none. | |
+| Holds | A hold ends as soon as its sorter's opinion or withdrawal of the find is saved. | The rest is only tested: that `RELEASE` and the end of a connection end its hold, and that neither they nor `NEXT` end another connection's. |
 
-Two of these are also checked on every save, which is refused if it would lose an opinion, or would edit a find without listing the change.
+Each save is also checked as it's made, and is refused if it would lose an opinion, or would edit a find without adding the change to the backlog.
 
 ## What's tested
 
