@@ -39,3 +39,46 @@ Each of these follows from a stated rule or gap, and could hurt a user. I tried 
 - 200,000 finds with ten opinions each, which took about 370 MB and restarted in 1.5 s.
 
 I didn't try a link that dies silently while it holds a find.
+
+## 2027-01-09, of 304b8e6
+
+A second review of the same code, looking where the one above didn't. Two bugs, about memory and speed, both in a large dig. I saw no wrong answer, and no confirmed opinion that was lost.
+
+### Bug 1: a few slow specialists get everyone else disconnected
+
+**Input.** Use the example tree and the default options, with `STET_MEMORY=200M`. Two sorters have identified each of `f000000` to `f198999` as `mussel`. A specialist sends `SUBSCRIBE fish`, and reads promptly. Then do this four times:
+1. Another connection sends `SUBSCRIBE mussel`, and goes on reading it at 10 KB a second, as on a poor link.
+2. A hundred sorters upload `IDENTIFY find mussel` for 99,500 finds in all. Each repeats an opinion that they already have, so the dig doesn't grow.
+
+**Right answer.** Every opinion gets `OK`, as it does when the four read promptly, and the broker then stays at 91 MB. If anyone has to go, it's the slow reader, with `BYE behind`. NOTES.md says that short memory gives `ERR try_later`.
+
+**What it did.** It grew by about 45 MB a round, and reached the limit in the third. In five runs, 37 to 100 of the sorters were disconnected in that round, and 79 to 100 in the fourth, with no `ERR` or `BYE`. The log said `task stopped: Memory`. The prompt specialist's connection was reset too, and in one run so was a new one at `LOGIN`. The slow readers stayed connected. With no limit nobody was dropped, but ten rounds took the broker to 534 MB.
+
+### Bug 2: following many species takes minutes
+
+**Input.** Use the tree from test/full_size.py, with two sorters agreed on the species of each of 200,000 finds, 20 finds to a species. With nobody else at work, a specialist sends `SUBSCRIBE` for each of `p0_species0` to `p0_species999`. That's the only way to keep a count for each species, and it has to be done again after each reconnection.
+
+**Right answer.** The 20,000 notices within seconds. `SUBSCRIBE p0_level0` lists those finds and 30,000 more in 0.3 s.
+
+**What it did.** It sent the 20,000, but took 212 s. Five hundred species took 91 s.
+
+### For the owner to decide
+
+I tried each of these.
+
+1. **One sorter can fill the broker for good.** `WITHDRAW` of 200,000 unused labels took 14 s. Every new find then gets `ERR full`, even after a restart without that sorter, though no find has an opinion. Should withdrawing an unknown label use up a place?
+2. **A slip in the tree regroups species without warning.** Where `limpet` follows `mussel` at the same level, commenting it out puts its species under `mussel`. One extra space before `limpet` does the same to the group itself. `morph#1` becomes `morph`. The broker starts each time.
+3. **Labels that look alike split a find.** `tp2-14` and `tp2–14`, with the en dash that a word processor puts in, are two finds. And `WITHDRAW tp2 14`, with a space for the hyphen, withdraws the opinion of `tp2` and says `OK 14`.
+4. **A specialist isn't told when a find changes inside their branch,** as NOTES.md says. After `ENTER bivalve x mussel 1`, both sorters changed to `paphies`, and the last that she'd heard was still `mussel`.
+5. **A steady but slow reader is dropped.** NOTES.md drops only one that reads nothing for 60 s. One that took 2 KB of a long listing every second was reset after about a minute, since TCP hid its progress. At 10 KB a second, or with a small receive buffer, it was kept.
+6. **Guessing tokens isn't slowed behind a tunnel or a proxy,** which README.md recommends. Over the loopback address I made 22,000 guesses a second, and none was logged. A token of one letter is accepted. Should short ones be refused?
+7. **Two members may have names that look the same,** such as `René` with its accent typed in two ways, and together they make a quorum. A member may also be named `-`, which in `WAITING` means no holder.
+
+### What else I tried, on the built broker
+
+- Links that die silently during a hold, played by a client that drops its own packets. The hold ended after about 200 s, or 300 s with a notice on its way. A client that read nothing lost its hold after about 60 s.
+- Every code point of planes 0 to 3 and 14 as a label, alone and among accents. Each label that the broker listed named the same find when it was sent back.
+- Kills during uploads to a dig of 199,000 finds, over several rewrites of the log. No confirmed opinion that I sampled was missing, and each copy of the live folder opened.
+- Commands and listings during uploads by up to 200 sorters, 200 subscriptions on one connection, and 100 specialists at once. No prompt reader fell behind.
+- Filling the memory and restarting under the same limit, a shutdown during a listing, a last line with no ending, and odd members files and `--data` paths.
+- `WAITING` where finds have been seen by 200 different numbers of sorters. It took 2.6 s, against 0.15 s.
