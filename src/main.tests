@@ -632,6 +632,39 @@ test "sorters correct the mistyped labels of a small dig" {
   })
 }
 
+test "a correction is refused if it would replace another of the sorter's opinions" {
+  with_server(() => {
+    write_file("tree.txt", example_tree.utf8_lossy())
+    start_with(members_file.replace("cam", "cy"))
+    log_in(["ana", "ben", "cy", "sue"])
+
+    // Two labels can't be swapped by moving each onto the other.
+    identify(["ana"], "d1 fish")
+    identify(["ana", "ben"], "d2 bird")
+    expect send("sue", "SUBSCRIBE bird") == "ENTER bird d2 bird 1\nOK 1"
+    for labels in ["d1 d2", "d2 d1"] { expect send("ana", "RELABEL {labels}") == "ERR has_opinion" }
+    expect send("ana", "RELABEL nope d2") == "ERR no_opinion"
+    expect send("sue", "SHOW d1") == "OPINION ana fish 1\nOK -"
+    expect send("sue", "SHOW d2") == "OPINION ana bird 1\nOPINION ben bird 1\nOK bird"
+
+    // Her withdrawal is no obstacle, and nor is Ben's opinion.
+    expect send("ana", "WITHDRAW d2") == "OK 2"
+    expect receive("sue") == "LEAVE bird d2 - 0"
+    expect send("ana", "RELABEL d1 d2") == "OK 3"
+    expect receive("sue") == "DISPUTE bird d2 vertebrate 0"
+    expect send("ana", "RELABEL d1 d2") == "ERR no_opinion"
+
+    // Sending a correction again doesn't merge two opinions, even of the same group.
+    for find in ["c1", "c2"] { identify(["cy"], "{find} seal") }
+    expect send("cy", "RELABEL c2 c3") == "OK 1"
+    expect send("cy", "RELABEL c1 c2") == "OK 3"
+    expect send("cy", "RELABEL c2 c3") == "ERR has_opinion"
+    expect send("cy", "RELABEL C3 c3") == "OK 2"
+    expect send("cy", "SHOW c2") == "OPINION cy seal 3\nOK -"
+    expect send("cy", "SHOW c3") == "OPINION cy seal 2\nOK -"
+  })
+}
+
 test "an opinion that's moved to the label that it has goes on counting, with no notice" {
   with_server("--quorum 1", () => {
     log_in(["ana", "ben", "sue"])
