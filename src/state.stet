@@ -207,6 +207,12 @@ pub fn State.relabel(
       and @opinion_of(wrong, sorter) == Opinion { revision: held.revision + 1, group: none }
   }
 
+  // It never costs the sorter an opinion: each one that it doesn't move stays as it was.
+  claim every label: Name {
+    held = (old self).opinion_of(label, sorter)
+    label == wrong or held?.group is none or @opinion_of(label, sorter) == held
+  }
+
   // **Nobody else.** No other opinion changes, and so no outsider's comes to count.
   claim every label: Name {
     every other: Text {
