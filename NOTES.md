@@ -1,7 +1,7 @@
 # Notes
 
 ## Open questions about the spec
-- What should `RELABEL` do when both labels are the same find, as in `RELABEL B7 b7`? One label can't have both a withdrawal and the opinion. For now the opinion stays, so that it counts after `OK`: its revision goes up by one, and no notice is sent. The other choice is to refuse it.
+None.
 
 ## Rules that must always hold
 1. A find goes to the most specific group that enough opinions support.
@@ -17,6 +17,7 @@
 11. I'm never given a find that I've already identified or withdrawn, and I get `OK -` only when no free waiting find is new to me.
 12. The same opinions and withdrawals give the same waiting finds in the same order, however they arrived.
 13. After `OK` to my `RELABEL`, my opinion counts under the right label. Whatever fails, it's never left under both labels or under neither.
+14. `RELABEL` never loses one of my opinions.
 
 ## Other rules
 - A find exists from the first time a sorter identifies or withdraws it, and is never removed, even once every opinion is withdrawn. The broker holds 200,000, and then answers `ERR full` for new ones.
@@ -31,7 +32,7 @@
 - A client is dropped after 30 seconds of silence before its login, or 60 in the middle of a line. Once logged in, it may be silent between lines for as long as it likes. One that reads nothing of what's waiting for 60 seconds is dropped.
 - The tree, the members and the quorum are read at startup, and the saved opinions are weighed by the new ones. The broker won't start if the tree lacks a group that a current opinion names. If a sorter's name is missing too, that is reported first.
 - `WAITING`, `NEXT` and `RELEASE` are refused in this order: `bad_arguments`, `not_a_sorter`, `no_such_group`. A refused command changes no hold.
-- `RELABEL` is refused in this order: `bad_arguments`, `not_a_sorter`, `no_opinion`, and then `full` if the right label is new and there's no room for it. A refused one changes neither label.
+- `RELABEL` is refused in this order: `bad_arguments`, `not_a_sorter`, `no_opinion`, `has_opinion`, and then `full` if the right label is new and there's no room for it. A refused one changes no opinion or hold.
 - A `RELABEL` is two changes in the backlog. Both are kept even with `--backlog 1`, so that one command never cuts off a subscriber who was up to date.
 - A statement ends its sorter's hold at the moment that it starts to count. So the hold stays while it's being saved, and after `ERR try_later`.
 - A connection has ended once the broker finds that it has. So a link that dies silently keeps its hold until TCP gives up on it, and one that's closed during a save keeps it until the save is over.

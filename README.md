@@ -73,6 +73,8 @@ ben also looks at tp2-15, but mistypes its label. He corrects that in one step:
     ben  OK 1
     sue  ENTER bivalve tp2-15 paphies 2
 
+`RELABEL` never replaces another of his opinions. So to swap two labels, he goes by way of a spare one, waiting for each `OK`: `RELABEL d1 spare`, `RELABEL d2 d1` and `RELABEL spare d2`. The spare label stays as an empty find, and can be used for the next swap. If the broker is too full for a new label, he can `IDENTIFY` each of the two again.
+
 ## Changing the members
 
 Edit the members file, and restart the broker. Opinions belong to a name, and names are compared exactly, so `Ana` isn't `ana`. The broker won't start while a current opinion that names a group belongs to a name that isn't in the file. It exits with code 2 and changes no opinion, and standard error gives the name and one such find. Put the name back, with either role, and every answer is as it was.
@@ -114,7 +116,7 @@ A client may send many commands without waiting, and each reply is sent as soon 
 | `LOGIN token` | `OK name role`. This comes first, and if it's refused the connection is closed. |
 | `IDENTIFY find group [revision]` | `OK revision`, once it's on disk. It's for sorters, and replaces their earlier opinion of the find. |
 | `WITHDRAW find [revision]` | The same, and leaves them with no opinion. |
-| `RELABEL wrong right` | `OK revision`, with the revision under `right`, once it's on disk. It's for sorters, and moves their opinion: it's withdrawn under `wrong`, and then replaces anything they'd said under `right`, which may be a new label. Both are saved together, and each revision goes up by one. If they have no opinion that names a group under `wrong`, it's `ERR no_opinion`. If the two labels are the same, the opinion stays. |
+| `RELABEL wrong right` | `OK revision`, with the revision under `right`, once it's on disk. It's for sorters, and moves their opinion: it's withdrawn under `wrong`, and then put under `right`, which may be a new label. Both are saved together, and each revision goes up by one. If they have no opinion that names a group under `wrong`, it's `ERR no_opinion`. If they already have one under a different `right`, even of the same group, it's `ERR has_opinion`. If the two labels are the same, the opinion stays, its revision goes up by one, and no notice is sent. |
 | `SUBSCRIBE branch` | A notice for each find that's already in the branch or disputed, and then `OK count`. |
 | `UNSUBSCRIBE branch` | `OK` |
 | `SHOW find` | `OPINION sorter group revision` for each sorter, and then `OK agreed-group`. |
@@ -153,7 +155,7 @@ For every rule, these parts are only tested:
 | Notices | Each opinion or withdrawal that's accepted adds one change to the backlog. From that change, a subscription works out exactly the entering, leaving, disputing and settling that happened. | |
 | Running count | Your count starts as the finds in your branch, and equals them again each time your connection catches up with the backlog. If it has fallen too far behind, catching up fails, and gives no wrong count. | It's only tested that a connection catches up whenever it should, without going back to older opinions, and is cut off with `BYE behind` when it can't. |
 | Never lost | `OK` to an opinion, a withdrawal or a `RELABEL` comes only once it's saved, and gives the saved revision. No save drops an opinion, or replaces it with an earlier one or the loser of a tie. | |
-| Corrections | `RELABEL` puts your opinion under the right label and, if the labels differ, a withdrawal under the wrong one. Each gets its next revision, both are in one save, and no other opinion changes. The backlog keeps both changes, the wrong label's first, however small it is. It's `no_opinion` just when you have none to move, and otherwise `full` just when there's no room for the right label. Neither refusal changes anything. | |
+| Corrections | `RELABEL` puts your opinion under the right label and, if the labels differ, a withdrawal under the wrong one. Each gets its next revision, both are in one save, and no other opinion changes. The backlog keeps both changes, the wrong label's first, however small it is. It never replaces another of your opinions. It's `no_opinion` just when you have none to move, otherwise `has_opinion` just when the labels differ and you have one under the right label, and otherwise `full` just when there's no room for that label. No refusal changes anything. | |
 | Waiting | A find counts as waiting just when "Second looks", above, says that it is. | It's only tested that `WAITING` lists those finds, in order and with their holders. |
 | Second looks | `NEXT` ends your old hold, and chooses the first waiting find that nobody holds and that's new to you, going by the latest saved opinions. It chooses none only if there's no such find. No other connection can act in between. Nothing else makes a hold, and a refused `NEXT` changes none. | |
 | Holds | A hold ends as soon as its sorter's opinion or withdrawal of the find is saved. | The rest is only tested: that `RELEASE` and the end of a connection end its hold, and that neither they nor `NEXT` end another connection's. |
@@ -165,7 +167,7 @@ Each save is also checked as it's made, and is refused if it would lose an opini
 - The whole server is compared with a plain model, reply by reply and notice by notice, on generated trees. Between steps it may be stopped, killed or lose power, and come back with another tree or quorum, or with a sorter renamed, retired or removed. Each sorter has two connections, which take and release finds and correct labels.
 - Opinions arrive in the middle of long listings, both in set orders and in races.
 - Sorters ask for finds all at once, while the disk is slow or full, and on connections that end in five different ways.
-- Two connections move one opinion at once, and one moves an opinion that's still being saved.
+- Two connections move one opinion at once, or two opinions to one label, and one moves an opinion that's still being saved.
 - A save meets a crash, a power loss, a full disk or a failed sync at each of its steps, both for a statement and for a `RELABEL`.
 - A crash in the middle of an upload takes no reply or notice that came before the last save.
 - No token is sent to anyone, logged or saved.

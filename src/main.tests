@@ -611,11 +611,11 @@ test "sorters correct the mistyped labels of a small dig" {
     expect send("ana", "RELABEL c2 c1") == "OK 3"
     expect send("sue", "WAITING fish") == "FIND c1 - -\nOK 1"
 
-    // It replaces what the sorter had said under the right label.
+    // It doesn't replace what the sorter had said under the right label.
     expect send("cy", "IDENTIFY d1 seal") == "OK 1"
     expect send("cy", "IDENTIFY d2 bird 7") == "OK 7"
-    expect send("cy", "RELABEL d1 d2") == "OK 8"
-    expect send("sue", "SHOW d2") == "OPINION cy seal 8\nOK -"
+    expect send("cy", "RELABEL d1 d2") == "ERR has_opinion"
+    expect send("sue", "SHOW d2") == "OPINION cy bird 7\nOK -"
 
     // A refusal makes no find.
     for wrong in ["tp2-41", "b8", "nope"] {
@@ -665,6 +665,20 @@ test "a correction is refused if it would replace another of the sorter's opinio
   })
 }
 
+test "two labels are swapped by way of a spare one, which can be used again" {
+  with_server("--quorum 1", () => {
+    log_in(["ana"])
+    identify(["ana"], "d1 fish")
+    identify(["ana"], "d2 pipi")
+    for (first, second) in [("pipi", "fish"), ("fish", "pipi")] {
+      expect send("ana", "RELABEL d1 spare\nRELABEL d2 d1\nRELABEL spare d2").count("OK ") == 3
+      for (find, group) in [("d1", first), ("d2", second), ("spare", "-")] {
+        expect send("ana", "SHOW {find}").ends_with("\nOK {group}")
+      }
+    }
+  })
+}
+
 test "an opinion that's moved to the label that it has goes on counting, with no notice" {
   with_server("--quorum 1", () => {
     log_in(["ana", "ben", "sue"])
@@ -692,7 +706,8 @@ test "a specialist who is up to date hears about both labels, however small the 
 test "the highest revision can be corrected, and sending it again doesn't undo that" {
   with_server(() => {
     log_in(["ana"])
-    for find in ["f1", "f2"] { identify(["ana"], "{find} snapper 9000000000000000000") }
+    identify(["ana"], "f1 snapper 9000000000000000000")
+    expect send("ana", "WITHDRAW f2 9000000000000000000") == "OK 9000000000000000000"
     expect send("ana", "RELABEL f1 f2") == "OK 9000000000000000001"
     expect send("ana", "IDENTIFY f1 snapper 9000000000000000000") == "ERR superseded"
     expect send("ana", "RELABEL f1 f2") == "ERR no_opinion"
@@ -850,12 +865,16 @@ fn say(edit rules: Model, person: Sorter, find: Str, group: Group?, number: Smal
 // Adds a stage for each statement that the command makes.
 fn relabel(edit rules: Model, edit stages: List<Model>, link: Link, wrong: Str, right: Str) {
   sorter = rules.team.name_of(link.person) else return
-  corrections = rules.corrections(sorter, wrong, right)
   reply = send(connection_of(link), "RELABEL {wrong} {right}")
   if rules.team.listing(link.person) is :retired {
     expect reply == "ERR not_a_sorter"
   } else {
-    expect reply == (corrections.last().map(said => "OK {said.revision}") else "ERR no_opinion")
+    corrections = rules.corrections(sorter, wrong, right) catch objection {
+      expect reply == "ERR {objection.name}"
+      []
+    }
+
+    if corrections.last() is some(moved) { expect reply == "OK {moved.revision}" }
     for said in corrections {
       rules.history.push(said)
       rules.holds.retain((holder, held) => holder.person != link.person or held != said.find)
@@ -1452,6 +1471,20 @@ test "an opinion that two connections move at once goes to just one label" {
     expect replies.sorted() == ["ERR no_opinion", "OK 1"]
     winner = if replies[0] == "OK 1" { "f2" } else { "f3" }
     expect send("sue", "SUBSCRIBE fish") == "ENTER fish {winner} snapper 1\nOK 1"
+  })
+}
+
+test "of two opinions that are moved to one label at once, one stays where it was" {
+  with_server("--quorum 1", () => {
+    log_in(["ana", "sue"])
+    log_in_again("ana again", "ana")
+    for find in ["f1", "f2"] { identify(["ana"], "{find} snapper") }
+    replies = send_at_once([("ana", "RELABEL f1 f3"), ("ana again", "RELABEL f2 f3")])
+
+    expect replies.sorted() == ["ERR has_opinion", "OK 1"]
+    loser = if replies[0] == "OK 1" { "f2" } else { "f1" }
+    expect send("sue", "SUBSCRIBE fish")
+      == "ENTER fish {loser} snapper 1\nENTER fish f3 snapper 2\nOK 2"
   })
 }
 

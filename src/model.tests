@@ -142,10 +142,13 @@ pub fn Model.next(edit self, link: Link, sorter: Str, branch: Group?) -> Text? {
   find
 }
 
-// What a RELABEL says on its sorter's behalf, in order. That's nothing if they have no opinion.
+pub type Objection = no_opinion | has_opinion
+
+// What a RELABEL says on its sorter's behalf, in order.
 pub fn Model.corrections(self, sorter: Str, wrong: Str, right: Str) -> List<Said> {
-  mistyped = @latest(sorter, wrong) else return []
-  if mistyped.group is none { return [] }
+  mistyped = @latest(sorter, wrong) else fail Objection.no_opinion
+  if mistyped.group is none { fail Objection.no_opinion }
+  if wrong != right and @latest(sorter, right)?.group is not none { fail Objection.has_opinion }
   withdrawal = Said { ..mistyped, revision: mistyped.revision + 1, group: none }
   moved = Said { ..mistyped, find: right, revision: (@latest(sorter, right)?.revision else 0) + 1 }
   if wrong == right { [moved] } else { [withdrawal, moved] }

@@ -11,6 +11,7 @@ pub type Refusal =
   | not_subscribed
   | not_holding
   | no_opinion   // The sorter has no opinion that names a group under this label.
+  | has_opinion  // The sorter already has one under the label that it would be moved to.
   | superseded   // The sorter has a later opinion of this find.
   | full         // There's no room for another find.
   | try_later    // Nothing was done.

@@ -184,11 +184,13 @@ pub fn State.relabel(
   family: Tree,
   backlog: Backlog,
 ) -> Revision fails Refusal {
-  // **Corrections.** It's refused just when there's no opinion to move or no room for it, and then
-  // neither label changes.
+  // **Corrections.** It's refused just when there's no opinion to move, another is in its way or
+  // there's no room for it, and then neither label changes.
   spec mistyped = (old self).opinion_of(wrong, sorter)
   claim if mistyped?.group is none {
     fails Refusal.no_opinion
+  } else if wrong != right and (old self).opinion_of(right, sorter)?.group is not none {
+    fails Refusal.has_opinion
   } else if (old @finds).size() >= max_finds and not (old @finds).has(right) {
     fails Refusal.full
   } else {
@@ -248,6 +250,8 @@ pub fn State.relabel(
   }
 
   group = @finds.get(wrong)?.opinions.get(sorter)?.group else fail Refusal.no_opinion
+  target = @finds.get(right) else Find()
+  if wrong != right and target.opinions.get(sorter)?.group is not none { fail Refusal.has_opinion }
   @check_room(right)
   opinion = Statement { find: right, group, revision: none }
 

@@ -83,6 +83,9 @@ test "the backlog keeps both changes of a relabeling, and is then back to its si
         expect state.changes.get(state.latest_change)?.find == right
         expect state.changes.size() == max(backlog, 2)
       }
+
+      withdrawal = Statement { find: "f3", group: none, revision: none }
+      _ = state.record("ana", withdrawal, family(), backlog)
     }
   }
 }
