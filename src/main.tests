@@ -665,6 +665,23 @@ test "a correction is refused if it would replace another of the sorter's opinio
   })
 }
 
+test "an older opinion that arrives after a correction doesn't undo it" {
+  with_server(() => {
+    log_in(["ana"])
+    expect send("ana", "IDENTIFY w mussel 200") == "OK 200"
+    expect send("ana", "RELABEL w r") == "OK 200"
+    stop(:crash, ["ana"])
+    start([])
+
+    log_in(["ana"])
+    expect send("ana", "IDENTIFY r limpet 100") == "ERR superseded"
+    expect send("ana", "SHOW r") == "OPINION ana mussel 200\nOK -"
+    expect send("ana", "SHOW w") == "OPINION ana - 201\nOK -"
+    expect send("ana", "RELABEL r w") == "OK 202"
+    expect send("ana", "IDENTIFY w limpet 300") == "OK 300"
+  })
+}
+
 test "two labels are swapped by way of a spare one, which can be used again" {
   with_server("--quorum 1", () => {
     log_in(["ana"])
