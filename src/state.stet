@@ -215,6 +215,11 @@ pub fn State.relabel(
     label == wrong or held?.group is none or @opinion_of(label, sorter) == held
   }
 
+  // Nor does it lower the moved one's revision, which would let an older opinion replace it.
+  claim if succeeds and mistyped is some(held) {
+    @opinion_of(right, sorter) is some(moved) and not outranks(held, moved)
+  }
+
   // **Nobody else.** No other opinion changes, and so no outsider's comes to count.
   claim every label: Name {
     every other: Text {
