@@ -116,7 +116,7 @@ A client may send many commands without waiting, and each reply is sent as soon 
 | `LOGIN token` | `OK name role`. This comes first, and if it's refused the connection is closed. |
 | `IDENTIFY find group [revision]` | `OK revision`, once it's on disk. It's for sorters, and replaces their earlier opinion of the find. |
 | `WITHDRAW find [revision]` | The same, and leaves them with no opinion. |
-| `RELABEL wrong right` | `OK revision`, with the revision under `right`, once it's on disk. It's for sorters, and moves their opinion: it's withdrawn under `wrong`, and then put under `right`, which may be a new label. Both are saved together, and each revision goes up by one. If they have no opinion that names a group under `wrong`, it's `ERR no_opinion`. If they already have one under a different `right`, even of the same group, it's `ERR has_opinion`. If the two labels are the same, the opinion stays, its revision goes up by one, and no notice is sent. |
+| `RELABEL wrong right` | `OK revision`, with the revision under `right`, once it's on disk. It's for sorters, and moves their opinion: it's withdrawn under `wrong`, and then put under `right`, which may be a new label. Both are saved together. The withdrawal gets their next revision under `wrong`. The opinion keeps its revision, or gets their next one under `right` if that's higher. If they have no opinion that names a group under `wrong`, it's `ERR no_opinion`. If they already have one under a different `right`, even of the same group, it's `ERR has_opinion`. If the two labels are the same, the opinion stays, its revision goes up by one, and no notice is sent. |
 | `SUBSCRIBE branch` | A notice for each find that's already in the branch or disputed, and then `OK count`. |
 | `UNSUBSCRIBE branch` | `OK` |
 | `SHOW find` | `OPINION sorter group revision` for each sorter, and then `OK agreed-group`. |
@@ -155,7 +155,7 @@ For every rule, these parts are only tested:
 | Notices | Each opinion or withdrawal that's accepted adds one change to the backlog. From that change, a subscription works out exactly the entering, leaving, disputing and settling that happened. | |
 | Running count | Your count starts as the finds in your branch, and equals them again each time your connection catches up with the backlog. If it has fallen too far behind, catching up fails, and gives no wrong count. | It's only tested that a connection catches up whenever it should, without going back to older opinions, and is cut off with `BYE behind` when it can't. |
 | Never lost | `OK` to an opinion, a withdrawal or a `RELABEL` comes only once it's saved, and gives the saved revision. No save drops an opinion, or replaces it with an earlier one or the loser of a tie. | |
-| Corrections | `RELABEL` puts your opinion under the right label and, if the labels differ, a withdrawal under the wrong one. Each gets its next revision, both are in one save, and no other opinion changes. The backlog keeps both changes, the wrong label's first, however small it is. It never replaces another of your opinions. It's `no_opinion` just when you have none to move, otherwise `has_opinion` just when the labels differ and you have one under the right label, and otherwise `full` just when there's no room for that label. No refusal changes anything. | |
+| Corrections | `RELABEL` puts your opinion under the right label and, if the labels differ, a withdrawal under the wrong one. The withdrawal gets its next revision, and the opinion the higher of its own and the right label's next. Both are in one save, and no other opinion changes. The backlog keeps both changes, the wrong label's first, however small it is. It never replaces another of your opinions. It's `no_opinion` just when you have none to move, otherwise `has_opinion` just when the labels differ and you have one under the right label, and otherwise `full` just when there's no room for that label. No refusal changes anything. | |
 | Waiting | A find counts as waiting just when "Second looks", above, says that it is. | It's only tested that `WAITING` lists those finds, in order and with their holders. |
 | Second looks | `NEXT` ends your old hold, and chooses the first waiting find that nobody holds and that's new to you, going by the latest saved opinions. It chooses none only if there's no such find. No other connection can act in between. Nothing else makes a hold, and a refused `NEXT` changes none. | |
 | Holds | A hold ends as soon as its sorter's opinion or withdrawal of the find is saved. | The rest is only tested: that `RELEASE` and the end of a connection end its hold, and that neither they nor `NEXT` end another connection's. |

@@ -596,11 +596,11 @@ test "sorters correct the mistyped labels of a small dig" {
     expect send("sue", "WAITING") == "OK 0"
     expect send("ben", "RELEASE") == "ERR not_holding"
 
-    // A specialist hears about the wrong label first, and each label has its own revisions.
+    // A specialist hears about the wrong label first, and the opinion keeps its revision.
     for find in ["b7", "b8"] { identify(["ana"], "{find} paphies") }
     expect send("cy", "IDENTIFY b8 paphies 50") == "OK 50"
     expect receive("sue") == "ENTER bivalve b8 paphies 2"
-    expect send("cy", "relabel B8 B7") == "OK 1"
+    expect send("cy", "relabel B8 B7") == "OK 50"
     expect receive("sue") == "LEAVE bivalve b8 - 1\nENTER bivalve b7 paphies 2"
     expect send("sue", "SHOW b8") == "OPINION ana paphies 1\nOPINION cy - 51\nOK -"
 
@@ -1507,7 +1507,7 @@ test "of two opinions that are moved to one label at once, one stays where it wa
 
 test "a correction moves the latest opinion, even one that's still being saved" {
   (line, reply, shown) = each(
-    ("IDENTIFY f1 pipi", "OK 1", "OPINION ana pipi 1\nOK -"),
+    ("IDENTIFY f1 pipi", "OK 2", "OPINION ana pipi 2\nOK -"),
     ("WITHDRAW f1", "ERR no_opinion", "ERR no_such_find"),
   )
   with_server(() => {

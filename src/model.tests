@@ -150,7 +150,8 @@ pub fn Model.corrections(self, sorter: Str, wrong: Str, right: Str) -> List<Said
   if mistyped.group is none { fail Objection.no_opinion }
   if wrong != right and @latest(sorter, right)?.group is not none { fail Objection.has_opinion }
   withdrawal = Said { ..mistyped, revision: mistyped.revision + 1, group: none }
-  moved = Said { ..mistyped, find: right, revision: (@latest(sorter, right)?.revision else 0) + 1 }
+  next = (@latest(sorter, right)?.revision else 0) + 1
+  moved = Said { ..mistyped, find: right, revision: max(mistyped.revision, next) }
   if wrong == right { [moved] } else { [withdrawal, moved] }
 }
 

@@ -194,7 +194,8 @@ pub fn State.relabel(
   } else if (old @finds).size() >= max_finds and not (old @finds).has(right) {
     fails Refusal.full
   } else {
-    succeeds and result == ((old self).opinion_of(right, sorter)?.revision else 0) + 1
+    next = ((old self).opinion_of(right, sorter)?.revision else 0) + 1
+    succeeds and mistyped is some(held) and result == max(held.revision, next)
   }
 
   claim if fails { identical(self, old self) }
@@ -254,11 +255,13 @@ pub fn State.relabel(
     }
   }
 
-  group = @finds.get(wrong)?.opinions.get(sorter)?.group else fail Refusal.no_opinion
+  moving = @finds.get(wrong)?.opinions.get(sorter) else fail Refusal.no_opinion
+  group = moving.group else fail Refusal.no_opinion
   target = @finds.get(right) else Find()
   if wrong != right and target.opinions.get(sorter)?.group is not none { fail Refusal.has_opinion }
   @check_room(right)
-  opinion = Statement { find: right, group, revision: none }
+  revision = max(moving.revision, target.next_revision(sorter))
+  opinion = Statement { find: right, group, revision }
 
   // Withdrawing it first would have specialists hear the find leave and come back.
   if wrong == right { return @record(sorter, opinion, family, backlog) }
