@@ -2,60 +2,16 @@
 # Fills the built broker with as many finds as it holds while specialists listen, kills it, and
 # checks that it comes back with the same counts, and keeps them right for specialists who join while
 # finds are moving. Then it renames a sorter, which has to stop the broker from starting. Last, it
-# raises the quorum so that every find is waiting, hands out second looks and corrects labels. The
-# test runner sets PROGRAM and PORT.
-import os
-import socket
+# raises the quorum so that every find is waiting, hands out second looks and corrects labels.
 import subprocess
 import time
 from concurrent.futures import ThreadPoolExecutor
 from pathlib import Path
 
+from broker import COMMAND, DEPTH, LARGE_TREE, PHYLA, SORTERS, SPECIES
+from broker import Client, start, timed, write_files
+
 FINDS = 200_000
-SORTERS = 200
-PORT = int(os.environ["PORT"])
-FLAGS = f"--listen 127.0.0.1:{PORT} --tree tree.txt --members members.txt"
-COMMAND = [os.environ["PROGRAM"], *FLAGS.split()]
-
-# Four phyla, each with 2,500 species that are twelve levels down.
-PHYLA, SPECIES, DEPTH = 4, 2_500, 12
-
-
-def write_files():
-    with open("tree.txt", "w") as tree:
-        for phylum in range(PHYLA):
-            for level in range(DEPTH - 1):
-                print(" " * level + f"p{phylum}_level{level}", file=tree)
-            for species in range(SPECIES):
-                print(" " * DEPTH + f"p{phylum}_species{species}", file=tree)
-    with open("members.txt", "w") as members:
-        print("sue 0 the-secret-token-of-sue", file=members)
-        print("zoe 1 the-secret-token-of-zoe", file=members)
-        for sorter in range(SORTERS):
-            print(f"s{sorter} 1 the-secret-token-of-s{sorter}", file=members)
-
-
-def start(quorum=1):
-    server = subprocess.Popen([*COMMAND, "--quorum", str(quorum)], stdout=subprocess.PIPE)
-    assert server.stdout.readline().startswith(b"listening on"), "the broker didn't start"
-    return server
-
-
-class Client:
-    def __init__(self, name):
-        self.socket = socket.create_connection(("127.0.0.1", PORT), timeout=120)
-        self.lines = self.socket.makefile()
-        assert self.ask(f"LOGIN the-secret-token-of-{name}").startswith("OK ")
-
-    def send(self, line):
-        self.socket.sendall(f"{line}\n".encode())
-
-    def read(self):
-        return self.lines.readline().rstrip("\n")
-
-    def ask(self, line):
-        self.send(line)
-        return self.read()
 
 
 def sort_share(sorter):
@@ -73,13 +29,6 @@ def hear_whole_phylum(client, phylum):
         heard.add(find)
         n = int(find[1:])
         assert (event, group, int(count)) == ("ENTER", f"p{phylum}_species{n % SPECIES}", len(heard))
-
-
-def timed(what, work):
-    began = time.monotonic()
-    result = work()
-    print(f"{what}: {time.monotonic() - began:.1f} s", flush=True)
-    return result
 
 
 def fill():
@@ -244,15 +193,15 @@ def correct_labels():
     assert ask_promptly(client, "RELABEL f90002 f0") == "OK 3"
 
 
-write_files()
-server = start()
+write_files(LARGE_TREE)
+server = start(quorum=1)
 try:
     timed("identifying every find", fill)
     assert Client("s0").ask("IDENTIFY one_too_many p0_level0") == "ERR full"
 
     server.kill()
     server.wait()
-    server = timed("restarting", start)
+    server = timed("restarting", lambda: start(quorum=1))
     timed("listing a phylum", list_phylum)
     timed("listings while finds are rerouted", list_while_rerouting)
     timed("a quarrel among all the sorters", quarrel)
@@ -264,7 +213,7 @@ try:
     assert server.wait(20) == 0, "the broker didn't stop cleanly"
     timed("refusing a renamed sorter", refuse_a_new_name)
 
-    write_files()
+    write_files(LARGE_TREE)
     server = start(quorum=2)
     seen_once = timed("listing every find as waiting", list_waiting)
     timed("second looks by all the sorters", lambda: take_second_looks(seen_once))

@@ -1,0 +1,113 @@
+# What the scripts share. The test runner sets PROGRAM and PORT.
+import os
+import socket
+import subprocess
+import time
+from concurrent.futures import ThreadPoolExecutor
+from contextlib import contextmanager
+from pathlib import Path
+from shutil import rmtree
+
+SORTERS = 200
+PORT = int(os.environ["PORT"])
+FLAGS = f"--listen 127.0.0.1:{PORT} --tree tree.txt --members members.txt"
+COMMAND = [os.environ["PROGRAM"], *FLAGS.split()]
+
+SMALL_TREE = "shellfish\n bivalve\n  mussel\n limpet\nvertebrate\n fish\n"
+
+# Four phyla, each with 2,500 species that are twelve levels down.
+PHYLA, SPECIES, DEPTH = 4, 2_500, 12
+LARGE_TREE = "".join(
+    "".join(" " * level + f"p{phylum}_level{level}\n" for level in range(DEPTH - 1))
+    + "".join(" " * DEPTH + f"p{phylum}_species{species}\n" for species in range(SPECIES))
+    for phylum in range(PHYLA)
+)
+
+
+def write_files(tree):
+    Path("tree.txt").write_text(tree)
+    with open("members.txt", "w") as members:
+        print("sue 0 the-secret-token-of-sue", file=members)
+        print("zoe 1 the-secret-token-of-zoe", file=members)
+        for sorter in range(SORTERS):
+            print(f"s{sorter} 1 the-secret-token-of-s{sorter}", file=members)
+
+
+def start(quorum=2, **settings):
+    command = [*COMMAND, "--quorum", str(quorum)]
+    server = subprocess.Popen(command, stdout=subprocess.PIPE, env=os.environ | settings)
+    assert server.stdout.readline().startswith(b"listening on"), "the broker didn't start"
+    return server
+
+
+@contextmanager
+def fresh_broker(tree, **settings):
+    rmtree("data", ignore_errors=True)
+    write_files(tree)
+    server = start(**settings)
+    try:
+        yield server
+    finally:
+        server.kill()
+        server.wait()
+
+
+class Client:
+    def __init__(self, name):
+        self.socket = socket.create_connection(("127.0.0.1", PORT), timeout=120)
+        self.lines = self.socket.makefile()
+        assert self.ask(f"LOGIN the-secret-token-of-{name}").startswith("OK ")
+
+    def send(self, line):
+        self.socket.sendall(f"{line}\n".encode())
+
+    def read(self):
+        return self.lines.readline().rstrip("\n")
+
+    def ask(self, line):
+        self.send(line)
+        return self.read()
+
+    # Returns the lines up to and including the next reply or goodbye.
+    def read_listing(self, after_line=lambda: None):
+        lines = [self.read()]
+        while lines[-1].startswith(("ENTER", "DISPUTE", "FIND")):
+            after_line()
+            lines.append(self.read())
+        return lines
+
+
+# Has the sorters send their lines all at once, and expects an OK for each.
+def upload(shares):
+    def send_share(sorter, lines):
+        client = Client(f"s{sorter}")
+        for first in range(0, len(lines), 1_000):
+            part = lines[first : first + 1_000]
+            client.send("\n".join(part))
+            for line in part:
+                reply = client.read()
+                assert reply.startswith("OK "), f"{line} got {reply!r}"
+
+    with ThreadPoolExecutor(len(shares)) as pool:
+        list(pool.map(send_share, range(len(shares)), shares))
+
+
+def label(number):
+    return f"f{number:06}"
+
+
+# Has the first hundred sorters identify these finds. Each group that's given for a find is another
+# sorter's opinion of it.
+def identify(numbers, groups_of):
+    shares = [[] for _ in range(100)]
+    for number in numbers:
+        for turn, group in enumerate(groups_of(number)):
+            shares[(number + turn) % 100].append(f"IDENTIFY {label(number)} {group}")
+    upload(shares)
+
+
+def timed(what, work):
+    began = time.monotonic()
+    result = work()
+    print(f"{what}: {time.monotonic() - began:.1f} s", flush=True)
+    return result
