@@ -23,6 +23,8 @@ pub fn Feed.new() -> Feed { Feed {} }
 
 // Waits for the client's next line, and sends notices until it comes.
 pub fn Feed.read_line(edit self, edit connection: Connection) -> List<u8> {
+  claim never uses wire.send
+
   if @subscriptions.is_empty() {
     connection.mark_idle()
     return connection.read_line(max_line_size)

@@ -1,4 +1,5 @@
 // These tests run the real main on a simulated network, disk and clock.
+import runtime
 import sim
 import tasks
 import server/scenarios {
@@ -1304,6 +1305,74 @@ test "whatever fails, an opinion that was confirmed or announced is kept" {
       // If Sue is still connected, her count has kept up.
       expect heard != "OK"
     }
+  })
+}
+
+// ## Slow readers
+
+// Each of the things that can be too long for a connection to take at once.
+type Reading = branch | waiting_finds | notices
+
+// Has Sue fall silent partway through one of those, and returns all of its lines.
+fn stall(reading: Reading) -> List<Text> {
+  log_in(["ana", "ben", "sue"])
+  numbers = List.filled_by(long_listing, i => i + 1)
+  identify_all("ana", numbers, "snapper")
+  if reading is :notices { expect send("sue", "SUBSCRIBE fish") == "OK 0" }
+  if reading is not :waiting_finds { identify_all("ben", numbers, "snapper") }
+
+  entries = numbers.map(number => "ENTER fish {long_label(number)} snapper {number}")
+  (command, lines) = match reading {
+    :branch => ("SUBSCRIBE fish\n", entries + ["OK 600"])
+    :waiting_finds => ("WAITING\n", numbers.map(it => "FIND {long_label(it)} - -") + ["OK 600"])
+    :notices => return entries
+  }
+
+  expect write_bytes("sue", command, 0s).bytes().is_empty()
+  wait(1s)
+  lines
+}
+
+// Has Ana say again what she has already said, which causes no notice.
+fn repeat_opinions(count: Int) {
+  identify_all("ana", List.filled_by(count, i => i + 1), "snapper")
+}
+
+fn run_short_of_memory() {
+  runtime.simulate_memory_shortage(true)
+  wait(2s)
+  runtime.simulate_memory_shortage(false)
+}
+
+test "when memory is short, a slow reader in a busy dig is cut off between lines, and nobody else" {
+  reading = each(Reading.all)
+  with_server(() => {
+    log_in(["tom"])
+    expect send("tom", "SUBSCRIBE limpet") == "OK 0"
+    lines = stall(reading)
+    repeat_opinions(101)
+    run_short_of_memory()
+
+    heard = receive("sue")
+    expect heard.count("\n") < long_listing
+    expect heard == "{lines[..heard.count("\n")].join("\n")}\nBYE behind"
+    for name in ["ana", "ben", "tom"] { expect send(name, "PING") == "OK" }
+  })
+}
+
+test "a slow reader is told everything if the dig is quiet, or if there's enough memory" {
+  (reading, changes, is_short) = each(
+    (Reading.branch, 100, true),
+    (Reading.waiting_finds, 100, true),
+    (Reading.branch, 101, false),
+    (Reading.waiting_finds, 101, false),
+    (Reading.notices, 101, false),
+  )
+  with_server(() => {
+    lines = stall(reading)
+    repeat_opinions(changes)
+    if is_short { run_short_of_memory() }
+    expect send("sue", "PING") == (lines + ["OK"]).join("\n")
   })
 }
 

@@ -40,6 +40,10 @@ pub fn handle_connection(edit connection: listener.Connection, site: Site) {
   // A stranger is shown nothing that's saved.
   claim before saved_state.Database<State>.state(_) { Members.log_in returned _ }
 
+  // **Slow readers.** An old state takes more memory with every change, and `wire.send` waits for
+  // as long as a client goes on reading. So only these two have a state, and neither may call that.
+  claim never uses saved_state.Database.state except [respond, Feed.read_line]
+
   connection.mark_idle()  // A shutdown doesn't wait for a connection that is between requests.
   first_line = connection.read_line(max_line_size)
   member = site.members.log_in(connection.socket, protocol.parse_login(first_line)) catch refusal {
@@ -78,6 +82,8 @@ fn respond(
   member: Member,
   line: [u8],
 ) -> Text {
+  claim never uses wire.send
+
   // A reply comes after the notices for everything that was confirmed before its command.
   state = database.state()
   feed.catch_up(edit connection, state)
