@@ -18,6 +18,7 @@ None.
 12. The same opinions and withdrawals give the same waiting finds in the same order, however they arrived.
 13. After `OK` to my `RELABEL`, my opinion counts under the right label. Whatever fails, it's never left under both labels or under neither.
 14. `RELABEL` never loses one of my opinions, or lowers the revision of the one that it moves.
+15. Someone else's slow link never gets me disconnected.
 
 ## Other rules
 - A find exists from the first time a sorter identifies or withdraws it, and is never removed, even once every opinion is withdrawn. The broker holds 200,000, and then answers `ERR full` for new ones.

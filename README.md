@@ -132,6 +132,15 @@ A *revision* numbers one sorter's opinions of one find, and the highest counts w
 
 `ERR` is followed by a word from [src/refusal.stet](src/refusal.stet). After `ERR maybe_saved` or no reply, an opinion may or may not have been saved. A `RELABEL` that was saved gets `ERR no_opinion` if it's sent again, unless there's an opinion under `wrong` once more. If the broker ends a connection, it tries to send `BYE` and one of `behind`, `busy`, `shutdown`, `timeout` or `too_long`.
 
+### Slow readers
+
+A client may read as slowly as it likes without holding up anyone else, but it gets `BYE behind` in two cases:
+
+- It's a subscriber, and has fallen more than `--backlog` changes behind.
+- Memory is short, the broker is waiting for it to read a list or notices, and the dig has had more than 100 changes since the moment that those show. Memory is short once 70% of the limit is in use, which is `STET_MEMORY`, as in `STET_MEMORY=200M`, or else all that the machine has. A list has to keep its own copy of what changes while it's being read, and this frees that for the sorters.
+
+So in a quiet dig a slow reader is always kept. `BYE behind` may come in the middle of a list, in place of its `OK`, though never in the middle of a line. All that came before it is right, but the list is incomplete, so reconnect and ask again.
+
 ## What's proved
 
 The proofs are about what the broker decides and saves. They take the store library's word for how its tables work, and that a change is on disk when it says so. They don't say how soon an answer comes, or rule out a panic.
@@ -166,6 +175,7 @@ Each save is also checked as it's made, and is refused if it would lose an opini
 
 - The whole server is compared with a plain model, reply by reply and notice by notice, on generated trees. Between steps it may be stopped, killed or lose power, and come back with another tree or quorum, or with a sorter renamed, retired or removed. Each sorter has two connections, which take and release finds and correct labels.
 - Opinions arrive in the middle of long listings, both in set orders and in races.
+- Memory runs short while a client is slow over each kind of list, or over notices. test/slow_readers.py has a hundred sorters upload past four slow readers, in the built broker with 200 MB.
 - Sorters ask for finds all at once, while the disk is slow or full, and on connections that end in five different ways.
 - Two connections move one opinion at once, or two opinions to one label, and one moves an opinion that's still being saved.
 - A save meets a crash, a power loss, a full disk or a failed sync at each of its steps, both for a statement and for a `RELABEL`.

@@ -69,11 +69,11 @@ pub fn Feed.catch_up(edit self, edit connection: Connection, state: State) {
 
       change = state.changes.get(number) else fail FellBehind {}
       @follow(edit batch, change)
-      wire.pace(edit connection, edit batch)
+      wire.pace(edit connection, edit batch, state)
     }
   }
 
-  if not batch.is_empty() { wire.send(edit connection, batch) }
+  if not batch.is_empty() { wire.send_holding(edit connection, batch, state) }
   @position = state.latest_change
 }
 
@@ -144,10 +144,10 @@ fn list_branch(
 
     change = Change { find: row.key(), before: [], after: row.value().lineages(family) }
     add_notices(edit batch, edit subscription, change)
-    wire.pace(edit connection, edit batch)
+    wire.pace(edit connection, edit batch, state)
   }
 
-  wire.send(edit connection, batch)
+  wire.send_holding(edit connection, batch, state)
   subscription
 }
 

@@ -97,12 +97,12 @@ pub fn list(edit connection: Connection, edit feed: Feed, site: Site, group: Nam
         }
       }
 
-      wire.pace(edit connection, edit batch)
+      wire.pace(edit connection, edit batch, state)
     }
 
     sorters = next_sorters else break
   }
 
-  wire.send(edit connection, batch)
+  wire.send_holding(edit connection, batch, state)
   count
 }

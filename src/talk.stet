@@ -20,6 +20,7 @@ import ./wire
 pub const options: listener.Options = listener.Options {
   idle_timeout: 30s,  // This is the time to log in.
   read_timeout: 60s,
+  write_timeout: wire.write_timeout,
   shutdown_timeout: 4s,
   files_per_connection: 0,
   memory_per_connection: 64 << 10,
@@ -56,7 +57,13 @@ pub fn handle_connection(edit connection: listener.Connection, site: Site) {
 
   // A specialist may only listen. TCP keepalive drops one whose link has died.
   connection.idle_timeout = forever
-  serve_member(edit connection, site, member) catch FellBehind {} {
+  serve_member(edit connection, site, member) catch failure {
+    match failure {
+      FellBehind {} => {}
+      wire.TooSlow { unsent } => wire.send(edit connection, unsent)
+      listener.EndReason(reason) => fail reason
+    }
+
     wire.send(edit connection, "BYE behind\n")
   }
 }
