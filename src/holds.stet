@@ -1,4 +1,5 @@
 // Who has been sent for which find. Holds aren't saved, so they never wait for the disk.
+import ./finds { Find }
 import ./names { Name }
 import ./site { Site }
 import ./state { State }
@@ -59,6 +60,9 @@ pub fn Holds.choose(self, sorter: Str, branch: Lineage?, state: State, site: Sit
   claim if result is some(label) {
     @holder_of(label, state) is none and state.opinion_of(label, sorter) is none
   }
+
+  // Everyone else waits for this, so it mustn't weigh opinions to learn which finds are waiting.
+  claim never uses Find.lineages
 
   var first: Name? = none, fewest = 0
 
