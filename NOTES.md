@@ -37,4 +37,4 @@ None.
 - A `RELABEL` is two changes in the backlog. Both are kept even with `--backlog 1`, so that one command never cuts off a subscriber who was up to date.
 - A statement ends its sorter's hold at the moment that it starts to count. So the hold stays while it's being saved, and after `ERR try_later`.
 - A connection has ended once the broker finds that it has. So a link that dies silently keeps its hold until TCP gives up on it, and one that's closed during a save keeps it until the save is over.
-- With 200,000 waiting finds, `NEXT` answers within a second, and a long `WAITING` stalls no other connection.
+- With 200,000 finds of up to ten opinions each, a lone `NEXT` answers within a second. So do twenty at once, unless their sorters have each seen tens of thousands of the finds that are still waiting. A long `WAITING` stalls no other connection.

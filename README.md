@@ -101,7 +101,7 @@ A connection *holds* the find that `NEXT` gave it, and nobody else is given that
 
 It stays even if the find stops waiting, and stops nobody from identifying or withdrawing.
 
-`NEXT` may have to look at every find, and other connections wait while it does. With 200,000 finds of up to ten opinions each, that takes from a few milliseconds to about half a second.
+`NEXT` looks only at the finds that are waiting, so the rest of the dig costs it nothing. Other connections wait while it steps over those that it can't give. With 200,000 of up to ten opinions each, that takes a few milliseconds if they're waiting for other branches, and up to about a fifth of a second if the sorter has seen them all. Those times add up when several sorters ask at once. Each waiting find takes about 100 bytes more memory than one that isn't.
 
 A dig that was begun with an older broker may have a label with a character that's now refused, such as an invisible one. `WAITING` lists that find and `NEXT` gives it out, but every command that names it gets `ERR bad_arguments`, even `WITHDRAW` and `RELABEL`. So its opinions go on counting as they are, and a sorter can't pass on it. To get past it, leave one connection holding it, and work on another. That has to be done again whenever the holding connection ends.
 
@@ -166,7 +166,7 @@ For every rule, these parts are only tested:
 | Never lost | `OK` to an opinion, a withdrawal or a `RELABEL` comes only once it's saved, and gives the saved revision. No save drops an opinion, or replaces it with an earlier one or the loser of a tie. | |
 | Corrections | `RELABEL` puts your opinion under the right label and, if the labels differ, a withdrawal under the wrong one. The withdrawal gets its next revision, and the opinion the higher of its own and the right label's next. Both are in one save, and no other opinion changes. The backlog keeps both changes, the wrong label's first, however small it is. It never replaces another of your opinions. It's `no_opinion` just when you have none to move, otherwise `has_opinion` just when the labels differ and you have one under the right label, and otherwise `full` just when there's no room for that label. No refusal changes anything. | |
 | Waiting | A find counts as waiting just when "Second looks", above, says that it is. | It's only tested that `WAITING` lists those finds, in order and with their holders. |
-| Second looks | `NEXT` ends your old hold, and chooses the first waiting find that nobody holds and that's new to you, going by the latest saved opinions. It chooses none only if there's no such find. No other connection can act in between. Nothing else makes a hold, and a refused `NEXT` changes none. | |
+| Second looks | `NEXT` ends your old hold, and chooses the first waiting find that nobody holds and that's new to you, going by the latest saved opinions. It chooses none only if there's no such find. No other connection can act in between. Nothing else makes a hold, and a refused `NEXT` changes none. | It chooses from a queue, which is proved to be right when it's made, and again whenever it catches up with the opinions, withdrawals and corrections since. It's only tested that the broker makes it from all that was saved, by the same tree and quorum. |
 | Holds | A hold ends as soon as its sorter's opinion or withdrawal of the find is saved. | The rest is only tested: that `RELEASE` and the end of a connection end its hold, and that neither they nor `NEXT` end another connection's. |
 
 Each save is also checked as it's made, and is refused if it would lose an opinion, or would edit a find without adding the change to the backlog.
@@ -182,11 +182,12 @@ Each save is also checked as it's made, and is refused if it would lose an opini
 - A crash in the middle of an upload takes no reply or notice that came before the last save.
 - No token is sent to anyone, logged or saved.
 - test/full_size.py runs the built broker with 200 sorters and 200,000 finds, has specialists join while finds are being rerouted, and renames a sorter. Then it lists all 200,000 as waiting, and has every sorter ask for second looks, each of which has to come within a second. Last, fifty sorters correct labels at once, and one is refused a new label since the broker is full.
+- test/large_dig.py times second looks in a full dig where few finds are waiting, and where all are waiting for another branch.
 
 ## The code
 
-- **agreement**, **finds**, **subscription**, **waiting** and **holds** have the rules and their proofs, and never wait.
+- **agreement**, **finds**, **subscription**, **waiting**, **queue** and **holds** have the rules and their proofs, and never wait.
 - **state** has the saved opinions and the list of recent changes, which each connection's **feed** follows. Its longer proofs are in src/proofs/.
-- **second_looks** shares the holds among the connections, and answers the commands about waiting finds.
+- **second_looks** shares the queue and the holds among the connections, and answers the commands about waiting finds.
 - **talk** handles a connection, with **protocol**, **names** and **members** to check what it sends, and **wire** to write to it.
 - **main** reads the options and the **tree** into a **site**, and checks the saved opinions against it.

@@ -12,7 +12,8 @@ import server/saved_state
 import ./agreement { Quorum }
 import ./holds { Holds }
 import ./members
-import ./second_looks { Desk }
+import ./queue { Queue }
+import ./second_looks { Desk, Shelf }
 import ./site { Site }
 import ./state { Backlog, database, State }
 import ./talk
@@ -101,6 +102,8 @@ fn main() {
   folder: Path = options.data?.path() else "data"
   with saved_state.Store = database.open_in(folder), Desk = Holds() {
     check_saved_opinions(database.state(), site)
-    database.upkeep().run(() => serve(options.listen, site))
+    with Shelf = Queue(database.state(), site.tree, site.quorum) {
+      database.upkeep().run(() => serve(options.listen, site))
+    }
   }
 }

@@ -1480,6 +1480,21 @@ test "a statement that can't be saved ends no hold, and holds work while the dis
   })
 }
 
+test "a dig opens with its finds waiting, even if memory is short" {
+  with_server(() => {
+    log_in(["ana"])
+    identify_all("ana", List.filled_by(long_listing, i => i + 1), "snapper")
+    stop(:shutdown, ["ana"])
+    runtime.simulate_memory_shortage(true)
+    start([])
+
+    log_in(["ben"])
+    expect send("ben", "IDENTIFY f1 mussel") == "ERR try_later"
+    expect send("ben", "WAITING").ends_with("\nOK 600")
+    expect send("ben", "NEXT") == "OK {long_label(1)}"
+  })
+}
+
 type Parting = hangs_up | overlong_line | unfinished_line | stops_reading | falls_behind
 
 test "a hold has no time limit, and ends with its connection, however that ends" {

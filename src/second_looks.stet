@@ -6,6 +6,7 @@ import ./feed { Feed }
 import ./holds { Holder, Holds }
 import ./members { Member }
 import ./names { Name }
+import ./queue { Queue }
 import ./refusal { Refusal }
 import ./site { Site }
 import ./state { database, State }
@@ -13,8 +14,8 @@ import ./tree { name_of }
 import ./waiting { is_waiting }
 import ./wire
 
-// A panic in a method that edits would end the broker, so the search is one that only reads.
-pub shared port Desk = Holds { join, snapshot, is_holding, choose, give, release }
+pub shared port Desk = Holds { join, snapshot, is_holding, give, release }
+pub shared port Shelf = Queue { catch_up, choose }
 
 // A connection's place at the desk. However the connection ends, this ends its hold.
 pub unique type Seat { connection: Int } cleanup Desk.release(connection)
@@ -26,28 +27,39 @@ pub fn Seat.new() -> Seat { Seat { connection: Desk.join() } }
 // This mustn't wait, or two connections could choose the same find. It reads the state afresh,
 // since the one that the command began with is out of date if its notices were slow to send.
 pub fn Seat.next(self, site: Site, member: Member, group: Name?) -> Name? fails Refusal
-    uses Desk, saved_state.Store.state {
+    uses Desk, Shelf, saved_state.Store.state {
   // **Second looks.** The choice is for this sorter and branch, once the old hold has ended.
-  claim before Desk.choose(sorter, branch, state, given) {
+  claim before Shelf.choose(sorter, branch, holds, state) {
     member.is_sorter
       and sorter == member.name
-      and identical(given, site)
       and branch == (if group is some(name) { site.tree.groups.get(name) } else { none })
       and Desk.release(connection: @connection) called
       and last saved_state.Database<State>.state(_) returned latest
       and identical(latest.value, state)
+      and last Desk.snapshot returned current
+      and identical(current, holds)
   }
+
+  // The queue has just caught up with that state.
+  claim before Shelf.choose(_, _, _, state) {
+    last Shelf.catch_up(followed, family, quorum) returned _
+      and identical(followed, state)
+      and identical(family, site.tree)
+      and quorum == site.quorum
+  }
+
+  claim before Desk.snapshot() { Desk.release(connection: @connection) called }
 
   // The connection holds what was chosen, and that's the answer.
   claim before Desk.give(label, holder) {
     holder == Holder { connection: @connection, sorter: member.name }
-      and last Desk.choose returned chosen
+      and last Shelf.choose returned chosen
       and chosen == label
   }
 
   claim if succeeds {
     Desk.give.calls.size == Int(result is not none)
-      and last Desk.choose returned chosen
+      and last Shelf.choose returned chosen
       and chosen == result
   }
 
@@ -58,7 +70,9 @@ pub fn Seat.next(self, site: Site, member: Member, group: Name?) -> Name? fails 
   if not member.is_sorter { fail Refusal.not_a_sorter }
   branch = site.branch(group)
   Desk.release(@connection)
-  label = try Desk.choose(member.name, branch, database.state(), site)
+  state = database.state()
+  Shelf.catch_up(state, site.tree, site.quorum)
+  label = try Shelf.choose(member.name, branch, Desk.snapshot(), state)
   Desk.give(label, Holder { connection: @connection, sorter: member.name })
   label
 }

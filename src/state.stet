@@ -3,13 +3,22 @@ part proofs/any_order, proofs/broad_opinions, proofs/counts
 
 import server/saved_state
 import server/store
+import ./agreement { Quorum }
 import ./finds { counted, Find, Opinion, outranks, Revision }
 import ./names { Name }
+import ./queue { Queue }
 import ./refusal { Refusal }
 import ./subscription { Change, Subscription }
 import ./tree { Lineage, Tree }
 
 const max_finds = 200_000
+
+// The queue catches up at every command, so it's only behind by the changes that were saved
+// together.
+const max_places = 10_000
+
+// A find's place in the order of second looks: how many sorters have seen it, and then its label.
+pub type Place = (Int, Name)
 
 // How many changes are kept for the clients that have yet to be told of them.
 pub type Backlog = Int where it >= 1
@@ -22,6 +31,9 @@ pub type State {
   // The recent changes, by number. No subscription outlives a restart, so these needn't either.
   pub readonly changes: store.Table<Int, Change, store.Unsaved> = store.Table(),
   pub readonly latest_change: Int = 0,
+
+  // Where each recent change left its find, for the queue. The backlog may be too short for that.
+  pub readonly places: store.Table<Int, Place, store.Unsaved> = store.Table(),
 }
 
 pub State is store.Tables
@@ -154,6 +166,13 @@ pub fn State.record(
     }
   }
 
+  // **Second looks.** Nor is the queue.
+  claim every queue: Queue {
+    every quorum: Quorum {
+      if queue.is_in_step(old self, family, quorum) { queue.is_in_step(self, family, quorum) }
+    }
+  }
+
   @check_room(statement.find)
   var find = @finds.get(statement.find) else Find()
   before = find.lineages(family)
@@ -172,6 +191,16 @@ pub fn State.record(
 
   @changes.remove(@latest_change - backlog)
   @changes.remove(@latest_change - backlog - 1)  // `relabel` may have kept one more.
+  @places.put(@latest_change, (find.opinions.size, statement.find))
+  @places.remove(@latest_change - max_places)
+  prove every queue: Queue {
+    every quorum: Quorum {
+      if queue.is_in_step(old self, family, quorum) { queue.is_in_step(self, family, quorum) }
+    }
+  } by {
+    queue.stays_in_step(old self, self, statement.find, family, quorum)
+  }
+
   revision
 }
 
@@ -255,6 +284,13 @@ pub fn State.relabel(
     }
   }
 
+  // **Second looks.** Nor is the queue.
+  claim every queue: Queue {
+    every quorum: Quorum {
+      if queue.is_in_step(old self, family, quorum) { queue.is_in_step(self, family, quorum) }
+    }
+  }
+
   moving = @finds.get(wrong)?.opinions.get(sorter) else fail Refusal.no_opinion
   group = moving.group else fail Refusal.no_opinion
   target = @finds.get(right) else Find()
@@ -269,6 +305,13 @@ pub fn State.relabel(
   // No client can be told of the withdrawal until both are saved, so the backlog has to hold both.
   _ = @record(sorter, Statement { find: wrong, group: none, revision: none }, family, backlog)
   @record(sorter, opinion, family, max(backlog, 2))
+}
+
+// Whether the sorter has identified or withdrawn the find.
+pub fn State.has_seen(self, sorter: Str, label: Name) -> Bool {
+  claim result == (@opinion_of(label, sorter) is not none)
+
+  @finds.read(label, find => find.opinions.has(sorter)) == true
 }
 
 fn State.check_room(self, label: Name) fails Refusal {

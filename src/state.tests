@@ -1,4 +1,5 @@
-import ./samples { family }
+import ./holds { Holds }
+import ./samples { family, lineage }
 
 const lost = "an opinion gives way only to a later one from its sorter"
 const unlisted = "a find that's edited is listed as a new change"
@@ -88,4 +89,26 @@ test "the backlog keeps both changes of a relabeling, and is then back to its si
       _ = state.record("ana", withdrawal, family(), backlog)
     }
   }
+}
+
+fn identify(edit state: State, sorter: Str, find: Name, group: Name) {
+  _ = state.record(sorter, Statement { find, group, revision: none }, family(), 1)
+}
+
+test "the queue catches up however far behind it is, and however small the backlog" {
+  changes = each(0, max_places - 2, max_places - 1)
+  var state = State {}
+  for find in [Name("f1"), Name("f2")] { identify(edit state, "ana", find, "mussel") }
+  var queue = Queue(state, family(), 2)
+  expect queue.choose("cam", none, Holds(), state) == "f1"
+
+  identify(edit state, "ben", "f1", "mussel")
+  identify(edit state, "ben", "f2", "limpet")
+  for _ in 0..changes { identify(edit state, "ana", "f3", "fish") }
+  expect state.places.size() == min(state.latest_change, max_places)
+
+  queue.catch_up(state, family(), 2)
+  expect queue.choose("cam", lineage("mussel"), Holds(), state) == "f2"
+  expect queue.choose("cam", lineage("shellfish"), Holds(), state) is none
+  expect queue.choose("cam", none, Holds(), state) == if changes == 0 { "f2" } else { "f3" }
 }

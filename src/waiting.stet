@@ -16,7 +16,7 @@ pub fn is_waiting(opinions: [Lineage], branch: Lineage?, quorum: Quorum) -> Bool
   claim if result and branch is some(group) { not has_enough_support(group, opinions, quorum) }
   claim if result { not opinions.is_empty() }
 
-  // NEXT may ask this of every find, and working out the agreed group takes several times as long.
+  // WAITING asks this of every find, and working out the agreed group takes several times as long.
   if branch is some(group) {
     return opinions.any(opinion => opinion.starts_with(group))
       and not is_supported(group, opinions, quorum)
@@ -38,7 +38,42 @@ fn leads_elsewhere(opinion: [Name], branch: [Name], opinions: [Lineage], quorum:
   false
 }
 
+// What a find is waiting for, worked out once so that it's quick to ask about any branch.
+pub type Wait {
+  depth: Size,           // How far down the tree the agreed group is, or 0 if there's none.
+  leads: List<Lineage>,  // The opinions that name a group below that one.
+}
+
+// Returns none if a find with these opinions isn't waiting at all.
+pub fn Wait.of(opinions: [Lineage], quorum: Quorum) -> Wait? {
+  claim describes(result, opinions, quorum)
+
+  agreed = agreed_group(opinions, quorum)
+  leads = opinions.filter(opinion => opinion.size > agreed.size and opinion.starts_with(agreed))
+  if leads.is_empty() { none } else { Wait { depth: agreed.size, leads } }
+}
+
+// Whether the find is waiting for a branch, or with no branch, for any.
+pub fn Wait.is_for(self, branch: Lineage?) -> Bool {
+  group = branch else return true
+  group.size > @depth and @leads.any(lead => lead.starts_with(group))
+}
+
 // ## Proofs
+
+// Whether a `Wait`, or the lack of one, gives the right answer for every branch.
+pub spec fn describes(wait: Wait?, opinions: [Lineage], quorum: Quorum) -> Bool {
+  every branch: Lineage? {
+    (wait is some(it) and it.is_for(branch)) == waits(branch, opinions, quorum)
+  }
+}
+
+pub spec fn waits(branch: Lineage?, opinions: [Lineage], quorum: Quorum) -> Bool {
+  match branch {
+    some(group) => waits_for(group, opinions, quorum)
+    none => any group: List<Name> { waits_for(group, opinions, quorum) }
+  }
+}
 
 // An opinion supports the branch, and the agreed group is none or is strictly above it.
 spec fn waits_for(branch: [Name], opinions: [Lineage], quorum: Quorum) -> Bool {

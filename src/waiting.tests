@@ -3,11 +3,14 @@ import ./samples { family, lineages }
 // The branches that a find with these opinions is waiting for.
 fn awaited(groups: Str, quorum: Quorum = 2) -> Text {
   opinions = lineages(groups)
+  wait = Wait.of(opinions, quorum)
   branches = family().groups.filter_map((name, branch) => {
+    expect (wait?.is_for(branch) == true) == is_waiting(opinions, branch, quorum)
     if is_waiting(opinions, branch, quorum) { name } else { none }
   })
 
   expect is_waiting(opinions, none, quorum) == not branches.is_empty()
+  expect (wait is none) == branches.is_empty()
   branches.join(" ")
 }
 

@@ -2,7 +2,7 @@
 // the sorter's earlier opinion.
 part of state
 
-import ../agreement { contradicts, is_disputed, is_supported, Quorum }
+import ../agreement { contradicts, is_disputed, is_supported }
 import ../finds { named_by }
 
 // **Broad opinions.** A sorter who names `broad` can take a find out of a narrower group only by
