@@ -3,7 +3,6 @@ import os
 import socket
 import subprocess
 import time
-from concurrent.futures import ThreadPoolExecutor
 from contextlib import contextmanager
 from pathlib import Path
 from shutil import rmtree
@@ -79,17 +78,15 @@ class Client:
 
 # Has the sorters send their lines all at once, and expects an OK for each.
 def upload(shares):
-    def send_share(sorter, lines):
-        client = Client(f"s{sorter}")
-        for first in range(0, len(lines), 1_000):
-            part = lines[first : first + 1_000]
-            client.send("\n".join(part))
+    clients = [Client(f"s{sorter}") for sorter in range(len(shares))]
+    for first in range(0, max(map(len, shares)), 1_000):
+        parts = [share[first : first + 1_000] for share in shares]
+        for client, part in zip(clients, parts):
+            client.socket.sendall("".join(f"{line}\n" for line in part).encode())
+        for client, part in zip(clients, parts):
             for line in part:
                 reply = client.read()
                 assert reply.startswith("OK "), f"{line} got {reply!r}"
-
-    with ThreadPoolExecutor(len(shares)) as pool:
-        list(pool.map(send_share, range(len(shares)), shares))
 
 
 def label(number):
