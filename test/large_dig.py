@@ -3,7 +3,8 @@
 import time
 from concurrent.futures import ThreadPoolExecutor
 
-from broker import SMALL_TREE, Client, fresh_broker, identify, label, timed
+from broker import LARGE_TREE, PHYLA, SMALL_TREE, SPECIES
+from broker import Client, fresh_broker, identify, label, timed
 
 FINDS = 200_000
 
@@ -59,6 +60,34 @@ def ask_all_at_once():
     assert within(1, "twenty NEXT shellfish", ask) == ["OK -"] * len(sorters)
 
 
+# Subscribes to each branch in turn, on one connection.
+def follow(what, listings):
+    sue, deadline = Client("sue"), time.monotonic() + 10
+
+    def subscribe():
+        for branch, listing in listings.items():
+            assert listing_of(sue, f"SUBSCRIBE {branch}") == listing, branch
+            assert time.monotonic() < deadline, f"{what} took over 10 s"
+
+    timed(what, subscribe)
+
+
+# Each species has twenty finds, which are spread through the dig.
+def follow_many_species():
+    def species_of(number):
+        return f"p{number % PHYLA}_species{number // PHYLA % SPECIES}"
+
+    identify(range(FINDS), lambda number: [species_of(number)] * 2)
+    listings = {}
+    for first in range(1_000):
+        species, finds = species_of(first), range(first, FINDS, PHYLA * SPECIES)
+        notices = [f"ENTER {species} {label(n)} {species} {i + 1}" for i, n in enumerate(finds)]
+        listings[species] = [*notices, "OK 20"]
+    follow("following 1,000 species", listings)
+
+
 with fresh_broker(SMALL_TREE):
     take_late_second_looks()
     ask_all_at_once()
+with fresh_broker(LARGE_TREE):
+    follow_many_species()
