@@ -126,7 +126,7 @@ A client may send many commands without waiting, and each reply is sent as soon 
 | `TREE` | `GROUP name parent` for each group, and then `OK`. |
 | `PING` | `OK`. Like any reply, it follows the notices for all that was confirmed before the command. |
 
-A notice is `EVENT branch find agreed-group count`. The event is `ENTER`, `LEAVE`, `DISPUTE` or `SETTLE`, which ends a dispute. The count is the finds now in the branch. Subscriptions end with their connection, so after reconnecting, subscribe again and start from nothing.
+A notice is `EVENT branch find agreed-group count`. The event is `ENTER`, `LEAVE`, `DISPUTE` or `SETTLE`, which ends a dispute. The count is the finds now in the branch. Subscriptions end with their connection, so after reconnecting, subscribe again and start from nothing. That takes about a millisecond for a small branch, however large the dig is. A branch with opinions of more than a few thousand finds takes a pass over the whole dig.
 
 A *revision* numbers one sorter's opinions of one find, and the highest counts whenever it arrives. A sorter may give any from 1 to 9 × 10^18. A program on a poor link should send one, such as the time, so that it can safely send again. Without one, an opinion gets the next number when the broker comes to it, even if that's past the limit. So without numbers, an upload that's still running can replace a correction that was sent on another connection, even after the correction got `OK`.
 
@@ -182,7 +182,7 @@ Each save is also checked as it's made, and is refused if it would lose an opini
 - A crash in the middle of an upload takes no reply or notice that came before the last save.
 - No token is sent to anyone, logged or saved.
 - test/full_size.py runs the built broker with 200 sorters and 200,000 finds, has specialists join while finds are being rerouted, and renames a sorter. Then it lists all 200,000 as waiting, and has every sorter ask for second looks, each of which has to come within a second. Last, fifty sorters correct labels at once, and one is refused a new label since the broker is full.
-- test/large_dig.py times second looks in a full dig where few finds are waiting, and where all are waiting for another branch.
+- test/large_dig.py times second looks in a full dig where few finds are waiting, and where all are waiting for another branch. Then it times 1,000 subscriptions to species, and 1,000 to drawn branches of a drawn tree, and checks every notice.
 
 ## The code
 

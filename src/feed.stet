@@ -6,10 +6,14 @@ import ./names { Name }
 import ./protocol { max_line_size }
 import ./refusal { Refusal }
 import ./site { Site }
-import ./state { database, one_row_less, rows_in_branch, State }
+import ./state { database, no_rows_in_branch, one_row_less, rows_in_branch, State }
 import ./subscription { Change, Subscription }
 import ./tree { Lineage, name_of, Tree }
 import ./wire
+
+// A listing of up to this many finds keeps their labels in memory. A longer one goes through the
+// whole dig instead, which needs none.
+const max_labels = 5_000
 
 pub type Feed {
   subscriptions: Map<Name, Subscription> = Map(),
@@ -108,8 +112,12 @@ pub fn Feed.subscribe(
 
   // The listing and the position come from one state, so no change is missed or counted twice.
   @catch_up(edit connection, state)
-  subscription =
-    list_branch(edit connection, state, site.tree.lineage(group), site.quorum, site.tree)
+  branch = site.tree.lineage(group)
+  subscription = match state.suggested_for(branch, site.tree, max_labels) {
+    some(labels) => list_finds(edit connection, state, labels, branch, site.quorum, site.tree)
+    none => list_branch(edit connection, state, branch, site.quorum, site.tree)
+  }
+
   @subscriptions[group] = subscription
   subscription.count
 }
@@ -147,6 +155,51 @@ fn list_branch(
     wire.pace(edit connection, edit batch, state)
   }
 
+  wire.send_holding(edit connection, batch, state)
+  subscription
+}
+
+// Does the same, but looks only at the finds that someone has suggested for the branch.
+fn list_finds(
+  edit connection: Connection,
+  state: State,
+  labels: [Name],
+  branch: Lineage,
+  quorum: Quorum,
+  family: Tree,
+) -> Subscription {
+  proved require state.are_all_suggested(labels, branch, family)
+  claim if succeeds {
+    result.branch == branch
+      and result.quorum == quorum
+      and result.count == state.finds_in_branch(branch, quorum, family)
+  }
+
+  var subscription = Subscription(branch, quorum), batch = ""
+  spec var unlisted = state.finds.contents()
+  proof state.finds_are_counted_row_by_row(branch, quorum, family)
+  for done, label in labels {
+    invariant subscription.branch == branch and subscription.quorum == quorum
+    invariant every other: Name {
+      identical(
+        unlisted.get(other),
+        if labels[..done].has(other) { none } else { state.finds.row(other) },
+      )
+    }
+
+    invariant subscription.count + rows_in_branch(unlisted, branch, quorum, family)
+      == state.finds_in_branch(branch, quorum, family)
+
+    prove identical(unlisted.get(label), state.finds.row(label))
+    proof one_row_less(unlisted, label, branch, quorum, family)
+    spec unlisted = unlisted.without(label)
+
+    after = state.finds.read(label, find => find.lineages(family)) else panic("it's indexed")
+    add_notices(edit batch, edit subscription, Change { find: label, before: [], after })
+    wire.pace(edit connection, edit batch, state)
+  }
+
+  proof no_rows_in_branch(unlisted, branch, quorum, family)
   wire.send_holding(edit connection, batch, state)
   subscription
 }

@@ -23,10 +23,27 @@ pub type Place = (Int, Name)
 // How many changes are kept for the clients that have yet to be told of them.
 pub type Backlog = Int where it >= 1
 
+// A find is indexed under each group that one of its opinions names.
+pub data FindIndexes { group: store.Index<Name> }
+
+pub FindIndexes is store.Indexes<Name, Find> {
+  fn add_keys(edit self, _label: Name, find: Find) {
+    claim every name: Name {
+      @group.has(name)
+        == ((old @group).has(name) or find.opinions.values().any(it => it.group == name))
+    }
+
+    for opinion in find.opinions.values() {
+      if opinion.group is some(name) { @group.add(name) }
+    }
+  }
+}
+
 // Only opinions are saved. Where they put a find is worked out as it's needed, so that's still
 // right after the tree or the quorum is revised.
 pub type State {
-  pub readonly finds: store.Table<Name, Find> = store.Table(max_rows: max_finds),
+  pub readonly finds: store.Table<Name, Find, store.InMemory, FindIndexes> =
+    store.Table(max_rows: max_finds),
 
   // The recent changes, by number. No subscription outlives a restart, so these needn't either.
   pub readonly changes: store.Table<Int, Change, store.Unsaved> = store.Table(),
@@ -305,6 +322,36 @@ pub fn State.relabel(
   // No client can be told of the withdrawal until both are saved, so the backlog has to hold both.
   _ = @record(sorter, Statement { find: wrong, group: none, revision: none }, family, backlog)
   @record(sorter, opinion, family, max(backlog, 2))
+}
+
+// Returns the labels of the finds that have an opinion in support of a branch, in order, or none if
+// there may be more than `limit`.
+pub fn State.suggested_for(self, branch: Lineage, family: Tree, limit: Int) -> List<Name>? {
+  proved require not branch.is_empty()
+  claim if result is some(labels) { @are_all_suggested(labels, branch, family) }
+
+  var labels = List<Name>()
+  for name, lineage in family.groups {
+    invariant every label: Name {
+      every group: Name {
+        if not _rest.has(group)
+            and family.groups.get(group) is some(known)
+            and known.starts_with(branch)
+            and @finds.row(label) is some(find)
+            and find.opinions.values().any(it => it.group == group) {
+          labels.has(label)
+        }
+      }
+    }
+
+    if not lineage.starts_with(branch) { continue }
+    if @finds.count_by(it => it.group, name) > limit - labels.size { return none }
+    labels.append(@finds.all_with_key(it => it.group, name).keys())
+  }
+
+  labels.sort()
+  labels.dedup()
+  labels
 }
 
 // Whether the sorter has identified or withdrawn the find.

@@ -77,3 +77,29 @@ pub proof fn State.finds_are_counted_row_by_row(self, branch: [Name], quorum: In
 
   unfold @finds.sum(find => Int(has_enough_support(branch, counted(find, family), quorum)))
 }
+
+// Whether these labels are in order, and include every find with an opinion in support of the
+// branch.
+pub spec fn State.are_all_suggested(self, labels: [Name], branch: [Name], family: Tree) -> Bool {
+  (every i in 0..labels.size {
+    every j in 0..i { labels[j] < labels[i] }
+  })
+    and every label: Name {
+      if @counted_for(label, family).any(opinion => opinion.starts_with(branch)) {
+        labels.has(label)
+      }
+    }
+}
+
+pub proof fn no_rows_in_branch(
+  rows: SpecMap<Name, Find>,
+  branch: [Name],
+  quorum: Quorum,
+  family: Tree,
+) {
+  require every label: Name {
+    rows.get(label) is not some(find) or not counted(find, family).any(it => it.starts_with(branch))
+  }
+
+  claim rows_in_branch(rows, branch, quorum, family) == 0
+}
