@@ -182,7 +182,8 @@ Each save is also checked as it's made, and is refused if it would lose an opini
 - A crash in the middle of an upload takes no reply or notice that came before the last save.
 - No token is sent to anyone, logged or saved.
 - test/full_size.py runs the built broker with 200 sorters and 200,000 finds, has specialists join while finds are being rerouted, and renames a sorter. Then it lists all 200,000 as waiting, and has every sorter ask for second looks, each of which has to come within a second. Last, fifty sorters correct labels at once, and one is refused a new label since the broker is full.
-- test/large_dig.py times second looks in a full dig where few finds are waiting, and where all are waiting for another branch. Then it times 1,000 subscriptions to species, and 1,000 to drawn branches of a drawn tree, and checks every notice.
+- test/large_dig.py times second looks in a full dig where few finds are waiting, and where all are waiting for another branch. Then it times 1,000 subscriptions to species, and checks every notice. test/drawn_branches.py does that for the branches of a drawn tree.
+- The scripts in slow/ have the slow readers list the waiting finds, and time `NEXT` with ten opinions of each find. The gate doesn't run them. Run each in an empty folder, with the built broker's path in `PROGRAM` and a free port in `PORT`.
 
 ## The code
 

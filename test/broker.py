@@ -108,3 +108,32 @@ def timed(what, work):
     result = work()
     print(f"{what}: {time.monotonic() - began:.1f} s", flush=True)
     return result
+
+
+def within(seconds, what, work):
+    began = time.monotonic()
+    result = timed(what, work)
+    assert time.monotonic() - began < seconds, f"{what} took over {seconds} s"
+    return result
+
+
+def listing_of(client, command):
+    client.send(command)
+    return client.read_listing()
+
+
+# Subscribes to each branch in turn, on one connection.
+def follow(what, listings):
+    sue, deadline = Client("sue"), time.monotonic() + 10
+
+    def subscribe():
+        for branch, listing in listings.items():
+            assert listing_of(sue, f"SUBSCRIBE {branch}") == listing, branch
+            assert time.monotonic() < deadline, f"{what} took over 10 s"
+
+    timed(what, subscribe)
+
+
+# Spreads the large tree's species evenly through a dig.
+def species_of(number):
+    return f"p{number % PHYLA}_species{number // PHYLA % SPECIES}"

@@ -5,7 +5,7 @@ import time
 from concurrent.futures import ThreadPoolExecutor
 from threading import Event
 
-from broker import SMALL_TREE, Client, fresh_broker, identify, label, timed
+from broker import SMALL_TREE, Client, fresh_broker, identify, label
 
 FINDS, ROUNDS = 199_000, 4
 HALVES = [range(FINDS // 2), range(FINDS // 2, FINDS)]
@@ -36,12 +36,7 @@ def upload_past_slow_readers(groups, command, listing):
         assert ending == "BYE behind" or (ending, len(lines)) == (f"OK {FINDS}", FINDS), ending
 
 
-ENTERED = [f"ENTER mussel {label(number)} mussel {number + 1}" for number in range(FINDS)]
-WAITING = [f"FIND {label(number)} shellfish -" for number in range(FINDS)]
-
-for groups, command, listing in [
-    (["mussel", "mussel"], "SUBSCRIBE mussel", ENTERED),
-    (["mussel", "limpet"], "WAITING", WAITING),
-]:
+if __name__ == "__main__":
+    notices = [f"ENTER mussel {label(number)} mussel {number + 1}" for number in range(FINDS)]
     with fresh_broker(SMALL_TREE, STET_MEMORY="200M"):
-        timed(command, lambda: upload_past_slow_readers(groups, command, listing))
+        upload_past_slow_readers(["mussel", "mussel"], "SUBSCRIBE mussel", notices)
