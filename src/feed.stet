@@ -179,7 +179,6 @@ fn list_finds(
   spec var unlisted = state.finds.contents()
   proof state.finds_are_counted_row_by_row(branch, quorum, family)
   for done, label in labels {
-    invariant subscription.branch == branch and subscription.quorum == quorum
     invariant every other: Name {
       identical(
         unlisted.get(other),
@@ -190,8 +189,6 @@ fn list_finds(
     invariant subscription.count + rows_in_branch(unlisted, branch, quorum, family)
       == state.finds_in_branch(branch, quorum, family)
 
-    prove identical(unlisted.get(label), state.finds.row(label))
-    proof one_row_less(unlisted, label, branch, quorum, family)
     spec unlisted = unlisted.without(label)
 
     after = state.finds.read(label, find => find.lineages(family)) else panic("it's indexed")

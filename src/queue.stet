@@ -162,17 +162,6 @@ pub proof fn Queue.stays_in_step(
   }
 
   claim if @is_in_step(before, family, quorum) { @is_in_step(after, family, quorum) }
-
-  prove every place: Place {
-    may_concern(after.latest_change, place, after)
-      or identical(opinions_at(place, after, family), opinions_at(place, before, family))
-  }
-
-  prove every place: Place {
-    every number in @position + 1..=before.latest_change {
-      if may_concern(number, place, before) { may_concern(number, place, after) }
-    }
-  }
 }
 
 spec fn Queue.is_up_to_date(self, state: State, family: Tree, quorum: Quorum) -> Bool {
