@@ -27,6 +27,7 @@ None.
 - Revisions aren't compared with the clock. After one from a clock that was far in the future, the sorter gets `ERR superseded` for that find until they leave the number out or send a higher one.
 - Falling back to a broad group takes away that sorter's own support for the narrower one, and nothing more. The find may leave the narrower group as a result.
 - The backlog is the operator's to size. It's kept even with no subscribers, and doesn't give way when memory is short. If it fills the memory, nearly every statement gets `ERR try_later` until a restart.
+- When memory is short, every slow reader whose list is out of date is cut off, and not just the oldest. The broker can't tell a slow link from a client that pauses for a moment, so in a dig that itself fills 70% of the memory, any long list may be cut off during an upload.
 - A find that moves between groups inside a branch causes no notice for that branch.
 - When one opinion causes two notices for a branch, `ENTER` or `LEAVE` comes first.
 - Any member may subscribe to any branch and see every opinion, and may have several connections.

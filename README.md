@@ -21,6 +21,8 @@ A broker that routes excavated shells and bones by the sorters' current agreemen
 | `--backlog N` | How many changes a subscriber may fall behind before being cut off. It's 100,000 by default, and a `RELABEL` is two. Each change takes about 20 bytes of memory for each opinion of its find, so lower this if many sorters see every find. |
 | `--data DIR` | Where opinions are saved. It's `data` by default. |
 
+A full dig with two opinions of each find takes about 90 MB of memory, or 120 MB if they're all waiting for a second look. If you set `STET_MEMORY`, allow for that to be under 70% of it.
+
 The connection isn't encrypted, so have distant specialists come through an SSH tunnel, a VPN or a TLS proxy.
 
 Each person connects with something like `nc 127.0.0.1 7000`. Here `>` is what they type:
@@ -101,7 +103,7 @@ A connection *holds* the find that `NEXT` gave it, and nobody else is given that
 
 It stays even if the find stops waiting, and stops nobody from identifying or withdrawing.
 
-`NEXT` looks only at the finds that are waiting, so the rest of the dig costs it nothing. Other connections wait while it steps over those that it can't give. With 200,000 of up to ten opinions each, that takes a few milliseconds if they're waiting for other branches, and up to about a fifth of a second if the sorter has seen them all. Those times add up when several sorters ask at once. Each waiting find takes about 100 bytes more memory than one that isn't.
+`NEXT` looks only at the finds that are waiting, so the rest of the dig costs it nothing. Other connections wait while it steps over those that it can't give. With 200,000 of up to ten opinions each, that takes a few milliseconds if they're waiting for other branches, and up to about a fifth of a second if the sorter has seen them all. Those times add up when several sorters ask at once.
 
 A dig that was begun with an older broker may have a label with a character that's now refused, such as an invisible one. `WAITING` lists that find and `NEXT` gives it out, but every command that names it gets `ERR bad_arguments`, even `WITHDRAW` and `RELABEL`. So its opinions go on counting as they are, and a sorter can't pass on it. To get past it, leave one connection holding it, and work on another. That has to be done again whenever the holding connection ends.
 
@@ -134,12 +136,12 @@ A *revision* numbers one sorter's opinions of one find, and the highest counts w
 
 ### Slow readers
 
-A client may read as slowly as it likes without holding up anyone else, but it gets `BYE behind` in two cases:
+A client that reads slowly holds up nobody else, but it gets `BYE behind` in two cases:
 
 - It's a subscriber, and has fallen more than `--backlog` changes behind.
 - Memory is short, the broker is waiting for it to read a list or notices, and the dig has had more than 100 changes since the moment that those show. Memory is short once 70% of the limit is in use, which is `STET_MEMORY`, as in `STET_MEMORY=200M`, or else all that the machine has. A list has to keep its own copy of what changes while it's being read, and this frees that for the sorters.
 
-So in a quiet dig a slow reader is always kept. `BYE behind` may come in the middle of a list, in place of its `OK`, though never in the middle of a line. All that came before it is right, but the list is incomplete, so reconnect and ask again.
+So in a quiet dig a slow reader is kept, unless the broker sees it take nothing for 60 seconds, which can happen below about 10 KB a second. `BYE behind` may come in the middle of a list, in place of its `OK`, though never in the middle of a line. All that came before it is right, but the list is incomplete, so reconnect and ask again.
 
 ## What's proved
 
@@ -151,7 +153,7 @@ For every rule, these parts are only tested:
 - that a token gives the right name and role, and that a wrong one is refused,
 - reading a command, and that a good one isn't refused before its rule is applied,
 - wording the replies and notices, and sending each once and in order, and
-- what happens in a crash or when the disk fails.
+- what happens in a crash, when the disk fails or when memory is short.
 
 | Rule | What's proved | What else is left out |
 |-|-|-|

@@ -15,6 +15,9 @@ import ./waiting { is_waiting }
 import ./wire
 
 pub shared port Desk = Holds { join, snapshot, is_holding, give, release }
+
+// A panic in a method that edits would end the broker. So the search only reads, and catching up
+// only weighs opinions whose groups were checked when they were saved, or at the start.
 pub shared port Shelf = Queue { catch_up, choose }
 
 // A connection's place at the desk. However the connection ends, this ends its hold.
