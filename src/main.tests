@@ -7,77 +7,13 @@ import server/scenarios {
   send_sigterm, set_disk_fault, start, wait, write_bytes, write_bytes_until, write_file,
 }
 import ./model { Family, Group, Link, Listing, Model, Said, Sorter, Specialist, Team, Tray }
-import ./samples
+import ./scenes/helpers {
+  arguments, asks_for, complaint_about, complaint_about_team, Ending, exchange, identify,
+  identify_all, log_in, log_in_again, long_label, long_listing, members_file, ping, receive, send,
+  send_and_await, send_at_once, start_with, stop, subscribe, with_server,
+}
 
 with scenarios
-
-const arguments = "--listen 127.0.0.1:8090 --tree tree.txt --members members.txt"
-
-const members_file = """
-  ana 1 the-secret-token-of-ana
-  ben 1 the-secret-token-of-ben
-  cam 1 the-secret-token-of-cam
-  dee 1 the-secret-token-of-dee
-  sue 0 the-secret-token-of-sue
-  tom 0 the-secret-token-of-tom
-  """
-
-fn with_server(flags: Str = "", scenario: fn()) {
-  scenarios.run(
-    main,
-    settings: "{arguments} {flags}".words().list(),
-    files: [("members.txt", members_file), ("tree.txt", samples.outline)],
-    scenario,
-  )
-}
-
-// Stops the server if it's running, replaces one of its files, and returns why it then won't start.
-fn complaint_about(file: Str, contents: Str) -> Text {
-  if program_is_running() { send_sigterm() }
-  write_file(file, contents)
-  ended = run_command(arguments)
-  expect ended.exit_code == 2
-  ended.stderr
-}
-
-// Sends text on the named connection, which stays open, and returns what arrives within a second.
-fn exchange(connection: Str, text: Str) -> Text {
-  write_bytes(connection, text, 1s).bytes().utf8_lossy().trim_end()
-}
-
-fn send(connection: Str, line: Str) -> Text { exchange(connection, "{line}\n") }
-
-// Sends these lines, and reads on through any pause until each has its reply.
-fn send_and_await(connection: Str, lines: [Text]) -> Text {
-  answer = write_bytes_until(connection, "{lines.join("\n")}\n", 10s, so_far => {
-    text = so_far.bytes().utf8_lossy()
-    text.ends_with("\n") and text.count("OK") + text.count("ERR ") >= lines.size
-  })
-
-  answer.bytes().utf8_lossy().trim_end()
-}
-
-fn receive(connection: Str) -> Text { exchange(connection, "") }
-
-// Opens a connection for each person, under their name.
-fn log_in(people: [Str]) {
-  for name in people {
-    expect send(name, "LOGIN the-secret-token-of-{name}").starts_with("OK ")
-  }
-}
-
-type Ending = shutdown | crash | power_cut
-
-// Stops the server, and closes these people's connections.
-fn stop(ending: Ending, people: [Str]) {
-  match ending {
-    :shutdown => send_sigterm()
-    :crash => kill()
-    :power_cut => power_loss()
-  }
-
-  for name in people { close(name) }
-}
 
 // ## Logging in
 
@@ -264,25 +200,6 @@ const first_team = """
 // The same file with another name on Ana's line. She keeps her token.
 fn with_ana_as(name: Str) -> Text { first_team.replace("ana 1", "{name} 1") }
 
-fn start_with(team: Str) {
-  write_file("members.txt", team)
-  start([])
-}
-
-// Returns why the server won't start with this team.
-fn complaint_about_team(team: Str) -> Text {
-  since = checkpoint()
-  start_with(team)
-  expect not program_is_running() and since.exit_codes().last() == 2
-  expect not since.output().contains("listening")
-  expect since.places_reached("secret-token").is_empty()
-  since.log_lines().join("\n")
-}
-
-fn asks_for(complaint: Str, sorter: Str, find: Str) -> Bool {
-  complaint.contains("no {sorter}, who has an opinion of {find}: put the name back")
-}
-
 test "a sorter who is renamed or removed stops the broker from starting, and nothing is lost" {
   ending = each(Ending.all)
   team = each(with_ana_as("Ana"), with_ana_as("ana_k"), first_team.replace("ana 1", "# ana 1"))
@@ -356,11 +273,6 @@ test "a sorter can be retired, and can be renamed once every opinion is withdraw
 }
 
 // ## Subscriptions
-
-// Has each sorter give this opinion, as in "f1 mussel".
-fn identify(sorters: [Str], opinion: Str) {
-  for sorter in sorters { expect send(sorter, "IDENTIFY {opinion}").starts_with("OK ") }
-}
 
 test "a find is rerouted as opinions change" {
   with_server(() => {
@@ -487,11 +399,6 @@ test "waiting finds are listed by how many have seen them, and then by the bytes
     expect send("sue", "WAITING fish") == "OK 0"
     expect send("sue", "WAITING moa") == "ERR no_such_group"
   })
-}
-
-// Opens another connection for someone, under a name of its own.
-fn log_in_again(connection: Str, name: Str) {
-  expect send(connection, "LOGIN the-secret-token-of-{name}").starts_with("OK ")
 }
 
 const example_tree: [u8] = embed "../example/tree.txt"
@@ -753,26 +660,6 @@ type Step =
     revised_quorum: SmallRevision?,
     relisted: (Sorter, Listing)?,
   )
-
-// Returns the notices in the listing.
-fn subscribe(edit specialist: Specialist, name: Str, branch: Group) -> Text {
-  specialist.trays[branch] = Tray {}
-  answer = send_and_await(name, ["SUBSCRIBE {branch.name}"])
-  (listing, rest) = answer.cut_text("OK ")
-  specialist.hear(listing)
-  (count, later_notices) = (rest else panic("no reply")).cut('\n')
-  expect count == "{specialist.trays[branch].inside.size}"
-  specialist.hear(later_notices else "")
-  listing
-}
-
-// Returns the notices that come before the reply.
-fn ping(edit specialist: Specialist, name: Str) -> Text {
-  answer = send(name, "PING")
-  notices = answer.strip_suffix("OK") else panic("no reply")
-  specialist.hear(notices)
-  notices
-}
 
 fn subscribe_as_modeled(edit specialist: Specialist, name: Str, branch: Group, rules: Model) {
   for notice in subscribe(edit specialist, name, branch).lines() {
@@ -1066,20 +953,6 @@ test "a specialist who subscribes while sorters are at work misses nothing, and 
     expect sue.trays[:bivalve]
       == Tray { inside: Set.of(["f1", "f2"]), disputed: Set.of(["f1", "f2"]) }
   })
-}
-
-// Long labels make a listing of this many finds far more than a connection holds.
-const long_listing = 600
-
-fn long_label(number: Int) -> Text { "{number}".pad_start(200, '0') }
-
-// Has a sorter identify each of these finds.
-fn identify_all(sorter: Str, numbers: [Int], group: Str) {
-  for some_numbers in numbers.chunks(100) {
-    lines = some_numbers.map(number => "IDENTIFY {long_label(number)} {group}")
-    replies = send_and_await(sorter, lines).lines().count(reply => reply.starts_with("OK "))
-    expect replies == lines.size
-  }
 }
 
 // Sue follows bivalves, and then asks for the fish but doesn't read the listing.
@@ -1553,14 +1426,6 @@ test "a long list of waiting finds is of one moment, has no notice inside it, an
 }
 
 // ## Corrections in races and failures
-
-// Runs the lines at about the same time, each on its own connection, and returns their replies.
-fn send_at_once(lines: [(Str, Str)]) -> List<Text> {
-  simulate(only: [], () => tasks.map(lines, ((connection, line)) => {
-    wait(Duration.from_ms(Sim.below(4)))
-    send(connection, line)
-  }))
-}
 
 test "an opinion that two connections move at once goes to just one label" {
   with_server("--quorum 1", () => {

@@ -1,0 +1,155 @@
+// What the scenes share. A scene runs the real main on a simulated network, disk and clock.
+import sim
+import tasks
+import server/scenarios {
+  checkpoint, close, kill, power_loss, program_is_running, run_command, send_sigterm, start, wait,
+  write_bytes, write_bytes_until, write_file,
+}
+import ../main
+import ../model { Group, Specialist, Tray }
+import ../samples
+
+// ## Starting and stopping
+
+pub const arguments = "--listen 127.0.0.1:8090 --tree tree.txt --members members.txt"
+
+pub const members_file = """
+  ana 1 the-secret-token-of-ana
+  ben 1 the-secret-token-of-ben
+  cam 1 the-secret-token-of-cam
+  dee 1 the-secret-token-of-dee
+  sue 0 the-secret-token-of-sue
+  tom 0 the-secret-token-of-tom
+  """
+
+pub fn with_server(flags: Str = "", scenario: fn()) {
+  scenarios.run(
+    main.main,
+    settings: "{arguments} {flags}".words().list(),
+    files: [("members.txt", members_file), ("tree.txt", samples.outline)],
+    scenario,
+  )
+}
+
+pub type Ending = shutdown | crash | power_cut
+
+// Stops the server, and closes these people's connections.
+pub fn stop(ending: Ending, people: [Str]) {
+  match ending {
+    :shutdown => send_sigterm()
+    :crash => kill()
+    :power_cut => power_loss()
+  }
+
+  for name in people { close(name) }
+}
+
+pub fn start_with(team: Str) {
+  write_file("members.txt", team)
+  start([])
+}
+
+// Stops the server if it's running, replaces one of its files, and returns why it then won't start.
+pub fn complaint_about(file: Str, contents: Str) -> Text {
+  if program_is_running() { send_sigterm() }
+  write_file(file, contents)
+  ended = run_command(arguments)
+  expect ended.exit_code == 2
+  ended.stderr
+}
+
+// Returns why the server won't start with this team.
+pub fn complaint_about_team(team: Str) -> Text {
+  since = checkpoint()
+  start_with(team)
+  expect not program_is_running() and since.exit_codes().last() == 2
+  expect not since.output().contains("listening")
+  expect since.places_reached("secret-token").is_empty()
+  since.log_lines().join("\n")
+}
+
+pub fn asks_for(complaint: Str, sorter: Str, find: Str) -> Bool {
+  complaint.contains("no {sorter}, who has an opinion of {find}: put the name back")
+}
+
+// ## Talking
+
+// Sends text on the named connection, which stays open, and returns what arrives within a second.
+pub fn exchange(connection: Str, text: Str) -> Text {
+  write_bytes(connection, text, 1s).bytes().utf8_lossy().trim_end()
+}
+
+pub fn send(connection: Str, line: Str) -> Text { exchange(connection, "{line}\n") }
+
+pub fn receive(connection: Str) -> Text { exchange(connection, "") }
+
+// Sends these lines, and reads on through any pause until each has its reply.
+pub fn send_and_await(connection: Str, lines: [Text]) -> Text {
+  answer = write_bytes_until(connection, "{lines.join("\n")}\n", 10s, so_far => {
+    text = so_far.bytes().utf8_lossy()
+    text.ends_with("\n") and text.count("OK") + text.count("ERR ") >= lines.size
+  })
+
+  answer.bytes().utf8_lossy().trim_end()
+}
+
+// Runs the lines at about the same time, each on its own connection, and returns their replies.
+pub fn send_at_once(lines: [(Str, Str)]) -> List<Text> {
+  simulate(only: [], () => tasks.map(lines, ((connection, line)) => {
+    wait(Duration.from_ms(Sim.below(4)))
+    send(connection, line)
+  }))
+}
+
+// Opens a connection for each person, under their name.
+pub fn log_in(people: [Str]) {
+  for name in people {
+    expect send(name, "LOGIN the-secret-token-of-{name}").starts_with("OK ")
+  }
+}
+
+// Opens another connection for someone, under a name of its own.
+pub fn log_in_again(connection: Str, name: Str) {
+  expect send(connection, "LOGIN the-secret-token-of-{name}").starts_with("OK ")
+}
+
+// Has each sorter give this opinion, as in "f1 mussel".
+pub fn identify(sorters: [Str], opinion: Str) {
+  for sorter in sorters { expect send(sorter, "IDENTIFY {opinion}").starts_with("OK ") }
+}
+
+// Returns the notices in the listing.
+pub fn subscribe(edit specialist: Specialist, name: Str, branch: Group) -> Text {
+  specialist.trays[branch] = Tray {}
+  answer = send_and_await(name, ["SUBSCRIBE {branch.name}"])
+  (listing, rest) = answer.cut_text("OK ")
+  specialist.hear(listing)
+  (count, later_notices) = (rest else panic("no reply")).cut('\n')
+  expect count == "{specialist.trays[branch].inside.size}"
+  specialist.hear(later_notices else "")
+  listing
+}
+
+// Returns the notices that come before the reply.
+pub fn ping(edit specialist: Specialist, name: Str) -> Text {
+  answer = send(name, "PING")
+  notices = answer.strip_suffix("OK") else panic("no reply")
+  specialist.hear(notices)
+  notices
+}
+
+// ## Long listings
+
+// Long labels make a listing of this many finds far more than a connection holds.
+pub const long_listing = 600
+
+pub fn long_label(number: Int) -> Text { "{number}".pad_start(200, '0') }
+
+// Has a sorter identify each of these finds.
+pub fn identify_all(sorter: Str, numbers: [Int], group: Str) {
+  for some_numbers in numbers.chunks(100) {
+    lines = some_numbers.map(number => "IDENTIFY {long_label(number)} {group}")
+    replies = send_and_await(sorter, lines).lines().count(reply => reply.starts_with("OK "))
+    expect replies == lines.size
+  }
+}
