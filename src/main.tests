@@ -8,9 +8,9 @@ import server/scenarios {
 }
 import ./model { Family, Group, Link, Listing, Model, Said, Sorter, Specialist, Team, Tray }
 import ./scenes/helpers {
-  arguments, asks_for, complaint_about, complaint_about_team, Ending, exchange, identify,
-  identify_all, log_in, log_in_again, long_label, long_listing, members_file, ping, receive, send,
-  send_and_await, send_at_once, start_with, stop, subscribe, with_server,
+  asks_for, complaint_about, Ending, exchange, first_finds, identify, identify_all, log_in,
+  long_label, long_listing, members_file, ping, receive, send, send_and_await, send_at_once,
+  start_with_members, start_with_quorum, stop, subscribe, with_example_dig, with_server,
 }
 
 with scenarios
@@ -183,7 +183,7 @@ test "a restart weighs the saved opinions by the new tree and quorum" {
     expect send("ben", "IDENTIFY f1 bivalve") == "OK 1"
 
     write_file("tree.txt", "mollusc\n  bivalve\n    paphies\n      pipi\n")
-    start("{arguments} --quorum 1".words().map(word => "{word}"))
+    start_with_quorum(1)
     log_in(["sue"])
     expect send("sue", "SHOW f1") == "OPINION ana pipi 1\nOPINION ben bivalve 1\nOK pipi"
   })
@@ -204,13 +204,13 @@ test "a sorter who is renamed or removed stops the broker from starting, and not
   ending = each(Ending.all)
   team = each(with_ana_as("Ana"), with_ana_as("ana_k"), first_team.replace("ana 1", "# ana 1"))
   with_server(() => {
-    start_with(first_team)
+    start_with_members(first_team)
     log_in(["ana"])
     expect send("ana", "IDENTIFY f1 mussel") == "OK 1"
     stop(ending, ["ana"])
-    expect asks_for(complaint_about_team(team), "ana", "f1")
+    expect asks_for(complaint_about("members.txt", team), "ana", "f1")
 
-    start_with(first_team)
+    start_with_members(first_team)
     log_in(["ana", "sue"])
     expect send("sue", "SHOW f1") == "OPINION ana mussel 1\nOK -"
     expect send("ana", "IDENTIFY f1 mussel") == "OK 2"
@@ -224,20 +224,22 @@ test "a missing sorter is reported even if their group is missing too" {
     expect send("ana", "IDENTIFY f1 mussel") == "OK 1"
     stop(:shutdown, ["ana"])
     write_file("tree.txt", "fish\n")
-    expect asks_for(complaint_about_team(with_ana_as("Ana")), "ana", "f1")
+    expect asks_for(complaint_about("members.txt", with_ana_as("Ana")), "ana", "f1")
   })
 }
 
 test "a sorter can be retired, and can be renamed once every opinion is withdrawn" {
   with_server(() => {
-    start_with(first_team)
+    start_with_members(first_team)
     log_in(["ana", "ben"])
     for revision in 1..=2 { expect send("ana", "IDENTIFY f1 mussel") == "OK {revision}" }
     expect send("ben", "IDENTIFY f1 mussel") == "OK 1"
 
     // Once she's retired she can't speak, and her opinion still counts.
     stop(:shutdown, ["ana", "ben"])
-    start_with(first_team.replace("1 the-secret-token-of-ana", "0 a-new-secret-token-of-ana"))
+    start_with_members(
+      first_team.replace("1 the-secret-token-of-ana", "0 a-new-secret-token-of-ana")
+    )
     expect send("old token", "LOGIN the-secret-token-of-ana") == "ERR bad_token"
     expect send("ana", "LOGIN a-new-secret-token-of-ana") == "OK ana specialist"
     expect send("ana", "WITHDRAW f1") == "ERR not_a_sorter"
@@ -246,25 +248,25 @@ test "a sorter can be retired, and can be renamed once every opinion is withdraw
 
     // Withdrawing one opinion of two isn't enough.
     stop(:shutdown, ["ana", "sue"])
-    start_with(first_team)
+    start_with_members(first_team)
     log_in(["ana"])
     expect send("ana", "IDENTIFY f2 fish") == "OK 1"
     expect send("ana", "WITHDRAW f1") == "OK 3"
     stop(:shutdown, ["ana"])
-    expect asks_for(complaint_about_team(with_ana_as("Ana")), "ana", "f2")
+    expect asks_for(complaint_about("members.txt", with_ana_as("Ana")), "ana", "f2")
 
-    start_with(first_team)
+    start_with_members(first_team)
     log_in(["ana"])
     expect send("ana", "WITHDRAW f2") == "OK 2"
     stop(:shutdown, ["ana"])
-    start_with(with_ana_as("Ana"))
+    start_with_members(with_ana_as("Ana"))
     expect send("ana", "LOGIN the-secret-token-of-ana") == "OK Ana sorter"
     expect send("ana", "IDENTIFY f1 mussel") == "OK 1"
     expect send("ana", "SHOW f1")
       == "OPINION Ana mussel 1\nOPINION ana - 3\nOPINION ben mussel 1\nOK mussel"
 
     // Someone who never spoke may go, and anyone may join.
-    start_with(
+    start_with_members(
       with_ana_as("Ana").replace("sue 0 the-secret-token-of-sue", "cy 1 the-secret-token-of-cy")
     )
     log_in(["cy"])
@@ -365,7 +367,7 @@ test "a specialist who stops reading holds up nobody, and is cut off before miss
     for name in ["sue", "tom"] { expect send(name, "SUBSCRIBE fish") == "OK 0" }
 
     // Long labels soon fill Sue's connection.
-    labels = List.filled_by(600, i => "{i}".pad_start(200, '0'))
+    labels = List.filled_by(600, i => long_label(i))
     notices = List.filled_by(600, i => "ENTER fish {labels[i]} snapper {i + 1}")
     for first in 0..600 by 50 {
       lines = labels[first..first + 50].map(label => "IDENTIFY {label} snapper")
@@ -401,12 +403,8 @@ test "waiting finds are listed by how many have seen them, and then by the bytes
   })
 }
 
-const example_tree: [u8] = embed "../example/tree.txt"
-
 test "sorters work through the second looks of a small dig" {
-  with_server(() => {
-    write_file("tree.txt", example_tree.utf8_lossy())
-    start_with(members_file.replace("cam", "cy"))
+  with_example_dig(() => {
     log_in(["ana", "ben", "cy", "dee", "sue"])
 
     // Finds wait, with the least seen first.
@@ -429,7 +427,7 @@ test "sorters work through the second looks of a small dig" {
     expect send("dee", "NEXT bivalve") == "OK f1"
     expect send("sue", "WAITING bivalve")
       == "FIND f10 - ben\nFIND f2 - cy\nFIND f1 shellfish dee\nOK 3"
-    log_in_again("cy again", "cy")
+    log_in(["cy again"])
     expect send("cy again", "NEXT bivalve") == "OK -"
     expect send("cy again", "NEXT") == "OK f3"
     close("cy again")
@@ -437,7 +435,7 @@ test "sorters work through the second looks of a small dig" {
 
     // The holder's opinion ends the hold, on any of their connections.
     expect send("sue", "SUBSCRIBE bivalve") == "DISPUTE bivalve f1 shellfish 0\nOK 0"
-    log_in_again("ben again", "ben")
+    log_in(["ben again"])
     expect send("ben again", "IDENTIFY f10 mussel") == "OK 1"
     expect receive("sue") == "ENTER bivalve f10 mussel 1"
     expect send("ben", "RELEASE") == "ERR not_holding"
@@ -471,7 +469,7 @@ test "sorters work through the second looks of a small dig" {
 
     // A restart ends every hold, and the new quorum applies at once.
     stop(:crash, ["cy", "dee", "sue"])
-    start("{arguments} --quorum 3".words().map(word => "{word}"))
+    start_with_quorum(3)
     log_in(["cy", "dee", "sue"])
     expect send("sue", "WAITING")
       == "FIND f3 - -\nFIND f10 - -\nFIND f2 - -\nFIND f1 shellfish -\nOK 4"
@@ -484,9 +482,7 @@ test "sorters work through the second looks of a small dig" {
 // ## Correcting a label
 
 test "sorters correct the mistyped labels of a small dig" {
-  with_server(() => {
-    write_file("tree.txt", example_tree.utf8_lossy())
-    start_with(members_file.replace("cam", "cy"))
+  with_example_dig(() => {
     log_in(["ana", "ben", "cy", "sue"])
 
     // Ben mistypes the label of the find that he holds.
@@ -541,9 +537,7 @@ test "sorters correct the mistyped labels of a small dig" {
 }
 
 test "a correction is refused if it would replace another of the sorter's opinions" {
-  with_server(() => {
-    write_file("tree.txt", example_tree.utf8_lossy())
-    start_with(members_file.replace("cam", "cy"))
+  with_example_dig(() => {
     log_in(["ana", "ben", "cy", "sue"])
 
     // Two labels can't be swapped by moving each onto the other.
@@ -745,7 +739,7 @@ fn reconnect(edit rules: Model, link: Link) {
   if rules.team.listing(link.person) is :removed { return }
   close(connection_of(link))
   rules.holds.swap_remove(link)
-  log_in_again(connection_of(link), link.person.name)
+  log_in([connection_of(link)])
 }
 
 fn say(edit rules: Model, person: Sorter, find: Str, group: Group?, number: SmallRevision?) {
@@ -816,7 +810,7 @@ fn relist(edit rules: Model, person: Sorter, listing: Listing) {
   if strays.is_empty() {
     rules.team = team
   } else {
-    complaint = complaint_about_team(file_for(team))
+    complaint = complaint_about("members.txt", file_for(team))
     expect strays.any(said => asks_for(complaint, said.sorter, said.find))
   }
 }
@@ -825,9 +819,9 @@ fn relist(edit rules: Model, person: Sorter, listing: Listing) {
 fn start_as_modeled(rules: Model) -> Specialist {
   write_file("tree.txt", rules.family.outline())
   write_file("members.txt", file_for(rules.team))
-  start("{arguments} --quorum {rules.quorum}".words().map(word => "{word}"))
+  start_with_quorum(rules.quorum)
   log_in(everyone(rules.team))
-  for link in spare_links(rules.team) { log_in_again(connection_of(link), link.person.name) }
+  for link in spare_links(rules.team) { log_in([connection_of(link)]) }
 
   groups = rules.family.walk().map(((group, _)) => {
     "GROUP {group.name} {rules.family.parents.get(group)?.name else "-"}\n"
@@ -955,19 +949,12 @@ test "a specialist who subscribes while sorters are at work misses nothing, and 
   })
 }
 
-// Sue follows bivalves, and then asks for the fish but doesn't read the listing.
-fn stall_a_listing() -> List<Text> {
-  log_in(["ana", "ben", "sue"])
-  identify_all("ana", List.filled_by(long_listing, i => i + 1), "snapper")
-  expect send("sue", "SUBSCRIBE bivalve") == "OK 0"
-  expect write_bytes("sue", "SUBSCRIBE fish\n", 0s).bytes().is_empty()
-  wait(1s)
-  List.filled_by(long_listing, i => "ENTER fish {long_label(i + 1)} snapper {i + 1}")
-}
-
 test "opinions that arrive in the middle of a long listing are told after it, once and in order" {
   with_server("--quorum 1", () => {
-    listing = stall_a_listing()
+    log_in(["ana", "ben", "sue"])
+    identify_all("ana", first_finds(long_listing), "snapper")
+    expect send("sue", "SUBSCRIBE bivalve") == "OK 0"
+    listing = stall(:branch)
 
     // Each of these touches one find that the listing has passed, and one that it has yet to reach.
     identify_all("ana", [1, 600], "pipi")
@@ -991,7 +978,7 @@ test "opinions that arrive in the middle of a long listing are told after it, on
       ("LEAVE bivalve", 1, "snapper 0"),
       ("ENTER fish", 1, "snapper 600"),
     ].map(((event, number, rest)) => "{event} {long_label(number)} {rest}")
-    expect send("sue", "PING") == (listing + ["OK 600"] + later_notices + ["OK"]).join("\n")
+    expect send("sue", "PING") == (listing + later_notices + ["OK"]).join("\n")
   })
 }
 
@@ -999,19 +986,22 @@ test "opinions that arrive in the middle of a long listing are told after it, on
 test "a listing that falls more than the backlog behind ends in a goodbye, and never a wrong count" {
   changes = each(20, 21)
   with_server("--quorum 1 --backlog 20", () => {
-    listing = stall_a_listing()
+    log_in(["ana", "ben", "sue"])
+    identify_all("ana", first_finds(long_listing), "snapper")
+    expect send("sue", "SUBSCRIBE bivalve") == "OK 0"
+    listing = stall(:branch)
     identify_all("ana", List.filled_by(changes, i => 600 - i), "limpet")
 
     departures = List.filled_by(changes, i => "LEAVE fish {long_label(600 - i)} limpet {599 - i}")
     ending: List<Text> = if changes <= 20 { departures } else { ["BYE behind"] }
-    expect receive("sue") == (listing + ["OK 600"] + ending).join("\n")
+    expect receive("sue") == (listing + ending).join("\n")
   })
 }
 
 test "specialists who ask for long listings while sorters reroute the finds get the right trays" {
   with_server("--quorum 1", () => {
     log_in(["ana", "ben", "sue", "tom"])
-    identify_all("ana", List.filled_by(long_listing, i => i + 1), "snapper")
+    identify_all("ana", first_finds(long_listing), "snapper")
 
     // Ana moves some finds out of the branch, and Ben disputes some and adds others.
     moved = List.filled_by(10, i => 60 * i + 1)
@@ -1183,33 +1173,36 @@ test "whatever fails, an opinion that was confirmed or announced is kept" {
 
 // ## Slow readers
 
-// Each of the things that can be too long for a connection to take at once.
-type Reading = branch | waiting_finds | notices
+// Each of the things that can be too long for a connection to take at once. With this quorum, Ana's
+// opinions alone put the finds in the branch, or else leave them waiting.
+table Reading   | quorum: Int {
+  branch        | 1
+  waiting_finds | 2
+  notices       | 2
+}
 
-// Has Sue fall silent partway through one of those, and returns all of its lines.
+// Once Ana has identified a long listing's finds as snapper, has Sue fall silent partway through
+// reading about them. Returns all of the lines that she's owed.
 fn stall(reading: Reading) -> List<Text> {
-  log_in(["ana", "ben", "sue"])
-  numbers = List.filled_by(long_listing, i => i + 1)
-  identify_all("ana", numbers, "snapper")
-  if reading is :notices { expect send("sue", "SUBSCRIBE fish") == "OK 0" }
-  if reading is not :waiting_finds { identify_all("ben", numbers, "snapper") }
-
+  numbers = first_finds(long_listing)
   entries = numbers.map(number => "ENTER fish {long_label(number)} snapper {number}")
   (command, lines) = match reading {
-    :branch => ("SUBSCRIBE fish\n", entries + ["OK 600"])
-    :waiting_finds => ("WAITING\n", numbers.map(it => "FIND {long_label(it)} - -") + ["OK 600"])
-    :notices => return entries
+    :branch => ("SUBSCRIBE fish\n", entries)
+    :waiting_finds => ("WAITING\n", numbers.map(number => "FIND {long_label(number)} - -"))
+    :notices => {
+      expect send("sue", "SUBSCRIBE fish") == "OK 0"
+      identify_all("ben", numbers, "snapper")
+      return entries
+    }
   }
 
   expect write_bytes("sue", command, 0s).bytes().is_empty()
   wait(1s)
-  lines
+  lines + ["OK 600"]
 }
 
 // Has Ana say again what she has already said, which causes no notice.
-fn repeat_opinions(count: Int) {
-  identify_all("ana", List.filled_by(count, i => i + 1), "snapper")
-}
+fn repeat_opinions(count: Int) { identify_all("ana", first_finds(count), "snapper") }
 
 fn run_short_of_memory() {
   runtime.simulate_memory_shortage(true)
@@ -1219,9 +1212,10 @@ fn run_short_of_memory() {
 
 test "when memory is short, a slow reader in a busy dig is cut off between lines, and nobody else" {
   reading = each(Reading.all)
-  with_server(() => {
-    log_in(["tom"])
+  with_server("--quorum {reading.quorum}", () => {
+    log_in(["ana", "ben", "sue", "tom"])
     expect send("tom", "SUBSCRIBE limpet") == "OK 0"
+    identify_all("ana", first_finds(long_listing), "snapper")
     lines = stall(reading)
     repeat_opinions(101)
     run_short_of_memory()
@@ -1241,7 +1235,9 @@ test "a slow reader is told everything if the dig is quiet, or if there's enough
     (Reading.waiting_finds, 101, false),
     (Reading.notices, 101, false),
   )
-  with_server(() => {
+  with_server("--quorum {reading.quorum}", () => {
+    log_in(["ana", "ben", "sue"])
+    identify_all("ana", first_finds(long_listing), "snapper")
     lines = stall(reading)
     repeat_opinions(changes)
     if is_short { run_short_of_memory() }
@@ -1266,7 +1262,7 @@ test "twenty sorters who work at once are given each of a thousand finds once" {
   sorters = List.filled_by(20, i => "s{i}")
   lines = sorters.map(name => "{name} 1 the-secret-token-of-{name}")
   with_server(() => {
-    start_with("{members_file}\n{lines.join("\n")}")
+    start_with_members("{members_file}\n{lines.join("\n")}")
     log_in(["ana", "sue"] + sorters.map(name => name[..]))
     numbers = List.filled_by(1_000, i => i)
     identify_all("ana", numbers, "mussel")
@@ -1281,8 +1277,7 @@ test "twenty sorters who work at once are given each of a thousand finds once" {
 
 test "connections that ask at once get different finds, and one gets none only if all are held" {
   with_server(() => {
-    log_in(["ana", "ben", "cam", "dee"])
-    log_in_again("ben again", "ben")
+    log_in(["ana", "ben", "cam", "dee", "ben again"])
     for find in ["f1", "f2", "f3"] { identify(["ana"], "{find} mussel") }
     replies = simulate(
       only: [],
@@ -1295,8 +1290,7 @@ test "connections that ask at once get different finds, and one gets none only i
 
 test "a hold ends at the moment that its sorter's statement counts, whoever is looking" {
   with_server("--quorum 3", () => {
-    log_in(["ana", "ben", "sue"])
-    log_in_again("ben again", "ben")
+    log_in(["ana", "ben", "sue", "ben again"])
     for find in ["f1", "f2"] { identify(["ana"], "{find} mussel") }
     expect send("ben", "NEXT") == "OK f1"
 
@@ -1356,7 +1350,7 @@ test "a statement that can't be saved ends no hold, and holds work while the dis
 test "a dig opens with its finds waiting, even if memory is short" {
   with_server(() => {
     log_in(["ana"])
-    identify_all("ana", List.filled_by(long_listing, i => i + 1), "snapper")
+    identify_all("ana", first_finds(long_listing), "snapper")
     stop(:shutdown, ["ana"])
     runtime.simulate_memory_shortage(true)
     start([])
@@ -1374,7 +1368,7 @@ test "a hold has no time limit, and ends with its connection, however that ends"
   parting = each(Parting.all)
   with_server("--backlog 20", () => {
     log_in(["ana", "ben", "cam"])
-    identify_all("ana", List.filled_by(long_listing, i => i + 1), "snapper")
+    identify_all("ana", first_finds(long_listing), "snapper")
     identify(["ana"], "f1 mussel")
     expect send("ben", "SUBSCRIBE limpet\nNEXT mussel") == "OK 0\nOK f1"
     wait(24h)
@@ -1393,7 +1387,7 @@ test "a hold has no time limit, and ends with its connection, however that ends"
       }
       :falls_behind => {
         _ = write_bytes("ben", "WAITING\n", 0s)
-        identify_all("ana", List.filled_by(21, i => i + 1), "fish")
+        identify_all("ana", first_finds(21), "fish")
         expect receive("ben").ends_with("\nBYE behind")
       }
     }
@@ -1405,7 +1399,7 @@ test "a hold has no time limit, and ends with its connection, however that ends"
 test "a long list of waiting finds is of one moment, has no notice inside it, and holds up nobody" {
   with_server(() => {
     log_in(["ana", "ben", "cam", "sue"])
-    identify_all("ana", List.filled_by(long_listing - 2, i => i + 1), "snapper")
+    identify_all("ana", first_finds(long_listing - 2), "snapper")
     identify_all("ana", [599, 600], "pipi")
     expect send("ben", "NEXT pipi") == "OK {long_label(599)}"
     expect send("sue", "SUBSCRIBE pipi") == "OK 0"
@@ -1429,8 +1423,7 @@ test "a long list of waiting finds is of one moment, has no notice inside it, an
 
 test "an opinion that two connections move at once goes to just one label" {
   with_server("--quorum 1", () => {
-    log_in(["ana", "sue"])
-    log_in_again("ana again", "ana")
+    log_in(["ana", "sue", "ana again"])
     identify(["ana"], "f1 snapper")
     replies = send_at_once([("ana", "RELABEL f1 f2"), ("ana again", "RELABEL f1 f3")])
 
@@ -1442,8 +1435,7 @@ test "an opinion that two connections move at once goes to just one label" {
 
 test "of two opinions that are moved to one label at once, one stays where it was" {
   with_server("--quorum 1", () => {
-    log_in(["ana", "sue"])
-    log_in_again("ana again", "ana")
+    log_in(["ana", "sue", "ana again"])
     for find in ["f1", "f2"] { identify(["ana"], "{find} snapper") }
     replies = send_at_once([("ana", "RELABEL f1 f3"), ("ana again", "RELABEL f2 f3")])
 
@@ -1460,8 +1452,7 @@ test "a correction moves the latest opinion, even one that's still being saved" 
     ("WITHDRAW f1", "ERR no_opinion", "ERR no_such_find"),
   )
   with_server(() => {
-    log_in(["ana"])
-    log_in_again("ana again", "ana")
+    log_in(["ana", "ana again"])
     identify(["ana"], "f1 snapper")
     set_disk_fault(:slow(5s))
     expect send("ana again", line) == ""
@@ -1476,8 +1467,7 @@ test "a correction moves the latest opinion, even one that's still being saved" 
 
 test "nobody sees a correction half done" {
   with_server("--quorum 3", () => {
-    log_in(["ana", "ben", "cam", "sue"])
-    log_in_again("ben again", "ben")
+    log_in(["ana", "ben", "cam", "sue", "ben again"])
     identify(["ana"], "f2 mussel")
     expect send("ben", "NEXT\nIDENTIFY f1 mussel") == "OK f2\nOK 1"
 

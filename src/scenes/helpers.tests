@@ -11,7 +11,7 @@ import ../samples
 
 // ## Starting and stopping
 
-pub const arguments = "--listen 127.0.0.1:8090 --tree tree.txt --members members.txt"
+const arguments = "--listen 127.0.0.1:8090 --tree tree.txt --members members.txt"
 
 pub const members_file = """
   ana 1 the-secret-token-of-ana
@@ -31,6 +31,17 @@ pub fn with_server(flags: Str = "", scenario: fn()) {
   )
 }
 
+const example_tree: [u8] = embed "../../example/tree.txt"
+
+// Runs a scene with README.md's tree and its names, so the third sorter is cy.
+pub fn with_example_dig(scenario: fn()) {
+  with_server(() => {
+    write_file("tree.txt", example_tree.utf8_lossy())
+    start_with_members(members_file.replace("cam", "cy"))
+    scenario()
+  })
+}
+
 pub type Ending = shutdown | crash | power_cut
 
 // Stops the server, and closes these people's connections.
@@ -44,30 +55,28 @@ pub fn stop(ending: Ending, people: [Str]) {
   for name in people { close(name) }
 }
 
-pub fn start_with(team: Str) {
-  write_file("members.txt", team)
+// Like `start`, each of these first stops the server if it's running.
+pub fn start_with_members(members: Str) {
+  write_file("members.txt", members)
   start([])
 }
 
-// Stops the server if it's running, replaces one of its files, and returns why it then won't start.
+pub fn start_with_quorum(quorum: Int) {
+  start("{arguments} --quorum {quorum}".words().map(word => "{word}"))
+}
+
+// Replaces one of the server's files, and returns why it then won't start.
 pub fn complaint_about(file: Str, contents: Str) -> Text {
   if program_is_running() { send_sigterm() }
   write_file(file, contents)
+  since = checkpoint()
   ended = run_command(arguments)
-  expect ended.exit_code == 2
+  expect ended.exit_code == 2 and not ended.stdout.contains("listening")
+  expect since.places_reached("secret-token").is_empty()
   ended.stderr
 }
 
-// Returns why the server won't start with this team.
-pub fn complaint_about_team(team: Str) -> Text {
-  since = checkpoint()
-  start_with(team)
-  expect not program_is_running() and since.exit_codes().last() == 2
-  expect not since.output().contains("listening")
-  expect since.places_reached("secret-token").is_empty()
-  since.log_lines().join("\n")
-}
-
+// Whether the complaint is that this sorter, who has an opinion of this find, is missing.
 pub fn asks_for(complaint: Str, sorter: Str, find: Str) -> Bool {
   complaint.contains("no {sorter}, who has an opinion of {find}: put the name back")
 }
@@ -101,16 +110,12 @@ pub fn send_at_once(lines: [(Str, Str)]) -> List<Text> {
   }))
 }
 
-// Opens a connection for each person, under their name.
-pub fn log_in(people: [Str]) {
-  for name in people {
-    expect send(name, "LOGIN the-secret-token-of-{name}").starts_with("OK ")
+// Opens these connections. Each name begins with its owner's, as "ana" and "ana again" do.
+pub fn log_in(connections: [Str]) {
+  for connection in connections {
+    owner = connection.cut(' ').0
+    expect send(connection, "LOGIN the-secret-token-of-{owner}").starts_with("OK ")
   }
-}
-
-// Opens another connection for someone, under a name of its own.
-pub fn log_in_again(connection: Str, name: Str) {
-  expect send(connection, "LOGIN the-secret-token-of-{name}").starts_with("OK ")
 }
 
 // Has each sorter give this opinion, as in "f1 mussel".
@@ -118,7 +123,7 @@ pub fn identify(sorters: [Str], opinion: Str) {
   for sorter in sorters { expect send(sorter, "IDENTIFY {opinion}").starts_with("OK ") }
 }
 
-// Returns the notices in the listing.
+// Subscribes on the named connection, and returns the notices in the listing.
 pub fn subscribe(edit specialist: Specialist, name: Str, branch: Group) -> Text {
   specialist.trays[branch] = Tray {}
   answer = send_and_await(name, ["SUBSCRIBE {branch.name}"])
@@ -130,7 +135,7 @@ pub fn subscribe(edit specialist: Specialist, name: Str, branch: Group) -> Text 
   listing
 }
 
-// Returns the notices that come before the reply.
+// Pings on the named connection, and returns the notices that come before the reply.
 pub fn ping(edit specialist: Specialist, name: Str) -> Text {
   answer = send(name, "PING")
   notices = answer.strip_suffix("OK") else panic("no reply")
@@ -153,3 +158,6 @@ pub fn identify_all(sorter: Str, numbers: [Int], group: Str) {
     expect replies == lines.size
   }
 }
+
+// The numbers from 1 to `count`.
+pub fn first_finds(count: Int) -> List<Int> { List.filled_by(count, i => i + 1) }
