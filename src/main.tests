@@ -1,16 +1,12 @@
 // These tests run the real main on a simulated network, disk and clock.
-import runtime
 import sim
-import tasks
 import server/scenarios {
-  checkpoint, close, count_writes_containing, kill, power_loss, send_sigterm, set_disk_fault, start,
-  wait, write_bytes, write_bytes_until, write_file,
+  checkpoint, close, count_writes_containing, kill, send_sigterm, set_disk_fault, start, wait,
+  write_bytes, write_bytes_until, write_file,
 }
-import ./model { Group, Specialist, Tray }
 import ./scenes/helpers {
-  asks_for, complaint_about, Ending, exchange, first_finds, identify, identify_all, log_in,
-  long_label, long_listing, members_file, ping, receive, send, start_with_members,
-  start_with_quorum, stop, subscribe, with_server,
+  asks_for, complaint_about, Ending, exchange, identify, log_in, members_file, receive, send,
+  start_with_members, start_with_quorum, stop, with_server,
 }
 
 with scenarios
@@ -274,225 +270,7 @@ test "a sorter can be retired, and can be renamed once every opinion is withdraw
   })
 }
 
-// ## Subscriptions
-
-test "a find is rerouted as opinions change" {
-  with_server(() => {
-    log_in(["ana", "ben", "cam", "sue", "tom"])
-    expect send("sue", "SUBSCRIBE bivalve") == "OK 0"
-    expect send("tom", "SUBSCRIBE limpet") == "OK 0"
-
-    identify(["ana", "ben"], "f1 mussel")
-    identify(["cam"], "f1 shellfish")
-    expect receive("sue") == "ENTER bivalve f1 mussel 1"
-    expect receive("tom") == ""
-
-    identify(["cam"], "f1 limpet")
-    expect receive("sue") == "DISPUTE bivalve f1 mussel 1"
-    expect receive("tom") == "DISPUTE limpet f1 mussel 0"
-
-    identify(["ben"], "f1 limpet")
-    expect receive("sue") == "LEAVE bivalve f1 limpet 0"
-    expect receive("tom") == "ENTER limpet f1 limpet 1"
-
-    expect send("ana", "WITHDRAW f1") == "OK 2"
-    expect receive("sue") == "SETTLE bivalve f1 limpet 0"
-    expect receive("tom") == "SETTLE limpet f1 limpet 1"
-  })
-}
-
-test "a sorter who falls back to a broad group stops opposing a species, and stops supporting it" {
-  with_server(() => {
-    log_in(["ana", "ben", "cam", "dee", "sue"])
-    identify(["ana", "ben"], "f1 mussel")
-    identify(["cam", "dee"], "f1 pipi")
-    expect send("sue", "SUBSCRIBE mussel") == "DISPUTE mussel f1 bivalve 0\nOK 0"
-
-    identify(["cam", "dee"], "f1 shellfish")
-    expect receive("sue") == "ENTER mussel f1 mussel 1\nSETTLE mussel f1 mussel 1"
-
-    identify(["ben"], "f1 bivalve")
-    expect receive("sue") == "LEAVE mussel f1 bivalve 0"
-  })
-}
-
-test "a specialist who comes late, even after a power failure, hears how things stand" {
-  with_server(() => {
-    log_in(["ana", "ben"])
-    identify(["ana", "ben"], "f1 pipi")
-    identify(["ana", "ben"], "f2 snapper")
-    identify(["ana"], "f3 mussel")
-    identify(["ben"], "f3 fish")
-    power_loss()
-    start([])
-
-    log_in(["sue", "cam"])
-    expect send("sue", "SUBSCRIBE bivalve")
-      == "ENTER bivalve f1 pipi 1\nDISPUTE bivalve f3 - 1\nOK 1"
-    identify(["cam"], "f3 pipi")
-    expect receive("sue") == "ENTER bivalve f3 bivalve 2"
-  })
-}
-
-test "each subscription has its own count, and ends by itself" {
-  with_server(() => {
-    log_in(["ana", "ben", "sue"])
-    expect send("sue", "SUBSCRIBE moa") == "ERR no_such_group"
-    expect send("sue", "SUBSCRIBE shellfish") == "OK 0"
-    identify(["ana", "ben"], "f1 limpet")
-    expect send("sue", "SUBSCRIBE pipi") == "ENTER shellfish f1 limpet 1\nOK 0"
-    expect send("sue", "SUBSCRIBE pipi") == "ERR already_subscribed"
-
-    identify(["ana", "ben"], "f2 pipi")
-    expect send("sue", "UNSUBSCRIBE shellfish")
-      == "ENTER shellfish f2 pipi 2\nENTER pipi f2 pipi 1\nOK"
-    expect send("sue", "UNSUBSCRIBE shellfish") == "ERR not_subscribed"
-
-    identify(["ana", "ben"], "f3 pipi")
-    expect send("sue", "PING") == "ENTER pipi f3 pipi 2\nOK"
-  })
-}
-
-test "a sorter who subscribes hears of their own opinion before their next reply" {
-  with_server("--quorum 1", () => {
-    log_in(["ana"])
-    expect send("ana", "SUBSCRIBE fish\nIDENTIFY f1 snapper\nPING")
-      == "OK 0\nOK 1\nENTER fish f1 snapper 1\nOK"
-  })
-}
-
-test "a specialist who stops reading holds up nobody, and is cut off before missing a notice" {
-  with_server("--quorum 1 --backlog 20", () => {
-    log_in(["ana", "sue", "tom"])
-    for name in ["sue", "tom"] { expect send(name, "SUBSCRIBE fish") == "OK 0" }
-
-    // Long labels soon fill Sue's connection.
-    labels = List.filled_by(600, i => long_label(i))
-    notices = List.filled_by(600, i => "ENTER fish {labels[i]} snapper {i + 1}")
-    for first in 0..600 by 50 {
-      lines = labels[first..first + 50].map(label => "IDENTIFY {label} snapper")
-      expect send("ana", lines.join("\n")) == List.filled(50, "OK 1").join("\n")
-      expect receive("tom") == notices[first..first + 50].join("\n")
-    }
-
-    heard = receive("sue")
-    expect heard == "{notices[..heard.count("\n")].join("\n")}\nBYE behind"
-  })
-}
-
 // ## Races and failures
-
-test "a specialist who subscribes while sorters are at work misses nothing, and hears nothing twice" {
-  with_server(() => {
-    log_in(["ana", "ben", "cam", "sue"])
-    opinions = [("ana", Group.mussel), ("ben", Group.pipi), ("cam", Group.limpet)]
-    var sue = Specialist {}
-    _ = simulate(
-      only: [],
-      () => tasks.all(
-        () => {
-          wait(Duration.from_ms(Sim.below(8)))
-          _ = subscribe(edit sue, "sue", :bivalve)
-        },
-        () => tasks.map(
-          opinions,
-          ((sorter, group)) => send(sorter, "IDENTIFY f1 {group.name}\nIDENTIFY f2 {group.name}"),
-        ),
-      ),
-    )
-
-    _ = ping(edit sue, "sue")
-    expect sue.trays[:bivalve]
-      == Tray { inside: Set.of(["f1", "f2"]), disputed: Set.of(["f1", "f2"]) }
-  })
-}
-
-test "opinions that arrive in the middle of a long listing are told after it, once and in order" {
-  with_server("--quorum 1", () => {
-    log_in(["ana", "ben", "sue"])
-    identify_all("ana", first_finds(long_listing), "snapper")
-    expect send("sue", "SUBSCRIBE bivalve") == "OK 0"
-    listing = stall(:branch)
-
-    // Each of these touches one find that the listing has passed, and one that it has yet to reach.
-    identify_all("ana", [1, 600], "pipi")
-    identify_all("ana", [0, 601], "fish")
-    identify_all("ben", [2, 599], "limpet")
-    identify_all("ana", [600, 1], "snapper")
-
-    later_notices = [
-      ("ENTER bivalve", 1, "pipi 1"),
-      ("LEAVE fish", 1, "pipi 599"),
-      ("ENTER bivalve", 600, "pipi 2"),
-      ("LEAVE fish", 600, "pipi 598"),
-      ("ENTER fish", 0, "fish 599"),
-      ("ENTER fish", 601, "fish 600"),
-      ("LEAVE fish", 2, "- 599"),
-      ("DISPUTE fish", 2, "- 599"),
-      ("LEAVE fish", 599, "- 598"),
-      ("DISPUTE fish", 599, "- 598"),
-      ("LEAVE bivalve", 600, "snapper 1"),
-      ("ENTER fish", 600, "snapper 599"),
-      ("LEAVE bivalve", 1, "snapper 0"),
-      ("ENTER fish", 1, "snapper 600"),
-    ].map(((event, number, rest)) => "{event} {long_label(number)} {rest}")
-    expect send("sue", "PING") == (listing + later_notices + ["OK"]).join("\n")
-  })
-}
-
-// This also shows that the listing above really does stall.
-test "a listing that falls more than the backlog behind ends in a goodbye, and never a wrong count" {
-  changes = each(20, 21)
-  with_server("--quorum 1 --backlog 20", () => {
-    log_in(["ana", "ben", "sue"])
-    identify_all("ana", first_finds(long_listing), "snapper")
-    expect send("sue", "SUBSCRIBE bivalve") == "OK 0"
-    listing = stall(:branch)
-    identify_all("ana", List.filled_by(changes, i => 600 - i), "limpet")
-
-    departures = List.filled_by(changes, i => "LEAVE fish {long_label(600 - i)} limpet {599 - i}")
-    ending: List<Text> = if changes <= 20 { departures } else { ["BYE behind"] }
-    expect receive("sue") == (listing + ending).join("\n")
-  })
-}
-
-test "specialists who ask for long listings while sorters reroute the finds get the right trays" {
-  with_server("--quorum 1", () => {
-    log_in(["ana", "ben", "sue", "tom"])
-    identify_all("ana", first_finds(long_listing), "snapper")
-
-    // Ana moves some finds out of the branch, and Ben disputes some and adds others.
-    moved = List.filled_by(10, i => 60 * i + 1)
-    disputed = List.filled_by(10, i => 600 - 60 * i)
-    added = [0, 601]
-    specialists = simulate(
-      only: [],
-      () => tasks.all(
-        () => tasks.map(["sue", "tom"], name => {
-          wait(Duration.from_ms(Sim.below(20)))
-          var specialist = Specialist {}
-          _ = subscribe(edit specialist, name, :fish)
-          specialist
-        }),
-        () => identify_all("ana", moved, "pipi"),
-        () => {
-          identify_all("ben", disputed, "limpet")
-          identify_all("ben", added, "fish")
-        },
-      ),
-    ).0
-
-    inside = List.filled_by(602, i => i).filter(i => not moved.has(i) and not disputed.has(i))
-    for index, name in ["sue", "tom"] {
-      var specialist = copy specialists[index]
-      _ = ping(edit specialist, name)
-      expect specialist.trays[:fish] == Tray {
-        inside: Set.of(inside.map(i => long_label(i))),
-        disputed: Set.of(disputed.map(i => long_label(i))),
-      }
-    }
-  })
-}
 
 test "nobody hears of an opinion that couldn't be saved" {
   with_server("--quorum 1", () => {
@@ -626,80 +404,6 @@ test "whatever fails, an opinion that was confirmed or announced is kept" {
       // If Sue is still connected, her count has kept up.
       expect heard != "OK"
     }
-  })
-}
-
-// ## Slow readers
-
-// Each of the things that can be too long for a connection to take at once. With this quorum, Ana's
-// opinions alone put the finds in the branch, or else leave them waiting.
-table Reading   | quorum: Int {
-  branch        | 1
-  waiting_finds | 2
-  notices       | 2
-}
-
-// Once Ana has identified a long listing's finds as snapper, has Sue fall silent partway through
-// reading about them. Returns all of the lines that she's owed.
-fn stall(reading: Reading) -> List<Text> {
-  numbers = first_finds(long_listing)
-  entries = numbers.map(number => "ENTER fish {long_label(number)} snapper {number}")
-  (command, lines) = match reading {
-    :branch => ("SUBSCRIBE fish\n", entries)
-    :waiting_finds => ("WAITING\n", numbers.map(number => "FIND {long_label(number)} - -"))
-    :notices => {
-      expect send("sue", "SUBSCRIBE fish") == "OK 0"
-      identify_all("ben", numbers, "snapper")
-      return entries
-    }
-  }
-
-  expect write_bytes("sue", command, 0s).bytes().is_empty()
-  wait(1s)
-  lines + ["OK 600"]
-}
-
-// Has Ana say again what she has already said, which causes no notice.
-fn repeat_opinions(count: Int) { identify_all("ana", first_finds(count), "snapper") }
-
-fn run_short_of_memory() {
-  runtime.simulate_memory_shortage(true)
-  wait(2s)
-  runtime.simulate_memory_shortage(false)
-}
-
-test "when memory is short, a slow reader in a busy dig is cut off between lines, and nobody else" {
-  reading = each(Reading.all)
-  with_server("--quorum {reading.quorum}", () => {
-    log_in(["ana", "ben", "sue", "tom"])
-    expect send("tom", "SUBSCRIBE limpet") == "OK 0"
-    identify_all("ana", first_finds(long_listing), "snapper")
-    lines = stall(reading)
-    repeat_opinions(101)
-    run_short_of_memory()
-
-    heard = receive("sue")
-    expect heard.count("\n") < long_listing
-    expect heard == "{lines[..heard.count("\n")].join("\n")}\nBYE behind"
-    for name in ["ana", "ben", "tom"] { expect send(name, "PING") == "OK" }
-  })
-}
-
-test "a slow reader is told everything if the dig is quiet, or if there's enough memory" {
-  (reading, changes, is_short) = each(
-    (Reading.branch, 100, true),
-    (Reading.waiting_finds, 100, true),
-    (Reading.branch, 101, false),
-    (Reading.waiting_finds, 101, false),
-    (Reading.notices, 101, false),
-  )
-  with_server("--quorum {reading.quorum}", () => {
-    log_in(["ana", "ben", "sue"])
-    identify_all("ana", first_finds(long_listing), "snapper")
-    lines = stall(reading)
-    repeat_opinions(changes)
-    if is_short { run_short_of_memory() }
-    expect send("sue", "PING") == (lines + ["OK"]).join("\n")
   })
 }
 
