@@ -1,7 +1,7 @@
 // Scenes about what the broker checks as it starts. Those about its commands are in scenes/.
-import server/scenarios { write_file }
+import server/scenarios { start, write_file }
 import ./scenes/helpers {
-  asks_for, complaint_about, Ending, log_in, members_file, send, start_with_members,
+  asks_for, complaint_about, Ending, identify, log_in, members_file, send, start_with_members,
   start_with_quorum, stop, with_server,
 }
 
@@ -15,6 +15,16 @@ test "the server won't start with a flawed tree, or one that lacks a group that 
     expect send("ana", "IDENTIFY f1 mussel") == "OK 1"
     expect complaint_about("tree.txt", "fish\n  fish\n").contains("line 2: the tree already has")
     expect complaint_about("tree.txt", "fish\n").contains("no mussel, which ana named for f1")
+  })
+}
+
+test "a group that's commented out leaves its species to the group before it" {
+  with_server(() => {
+    write_file("tree.txt", "shellfish\n  mussel\n#  limpet\n    cellana_radians\n")
+    start([])
+    log_in(["ana", "ben", "sue"])
+    identify(["ana", "ben"], "x cellana_radians")
+    expect send("sue", "SUBSCRIBE mussel") == "ENTER mussel x cellana_radians 1\nOK 1"
   })
 }
 

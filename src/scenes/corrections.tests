@@ -160,6 +160,30 @@ test "the highest revision can be corrected, and sending it again doesn't undo t
   })
 }
 
+test "a sorter is never given the real find whose label they once typed by mistake" {
+  with_example_dig(() => {
+    log_in(["ana", "ben", "cy", "sue"])
+    identify(["ana"], "w mussel")
+    expect send("ana", "RELABEL w r") == "OK 1"
+    identify(["ben"], "w seal")
+    expect send("ana", "NEXT seal") == "OK -"
+    expect send("sue", "WAITING seal") == "FIND w - -\nOK 1"
+    expect send("cy", "NEXT seal") == "OK w"
+  })
+}
+
+test "a correction that's refused ends no hold" {
+  with_example_dig(() => {
+    log_in(["ana", "ben", "sue"])
+    identify(["ana"], "a fish")
+    for opinion in ["b bird", "c seal"] { identify(["ben"], opinion) }
+    expect send("ben", "NEXT") == "OK a"
+    expect send("ben", "RELABEL b c") == "ERR has_opinion"
+    expect send("sue", "WAITING fish") == "FIND a - ben\nOK 1"
+    expect send("ben", "RELEASE") == "OK"
+  })
+}
+
 // ## Races and failures
 
 test "an opinion that two connections move at once goes to just one label" {

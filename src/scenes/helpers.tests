@@ -123,6 +123,15 @@ pub fn identify(sorters: [Str], opinion: Str) {
   for sorter in sorters { expect send(sorter, "IDENTIFY {opinion}").starts_with("OK ") }
 }
 
+// Has a sorter identify each of these finds, a hundred at a time.
+pub fn identify_labels(sorter: Str, labels: [Text], group: Str) {
+  for some_labels in labels.chunks(100) {
+    lines = some_labels.map(label => "IDENTIFY {label} {group}")
+    replies = send_and_await(sorter, lines).lines().count(reply => reply.starts_with("OK "))
+    expect replies == lines.size
+  }
+}
+
 // Subscribes on the named connection, and returns the notices in the listing.
 pub fn subscribe(edit specialist: Specialist, name: Str, branch: Group) -> Text {
   specialist.trays[branch] = Tray {}
@@ -150,13 +159,9 @@ pub const long_listing = 600
 
 pub fn long_label(number: Int) -> Text { "{number}".pad_start(200, '0') }
 
-// Has a sorter identify each of these finds.
+// Has a sorter identify the finds with these numbers, under their long labels.
 pub fn identify_all(sorter: Str, numbers: [Int], group: Str) {
-  for some_numbers in numbers.chunks(100) {
-    lines = some_numbers.map(number => "IDENTIFY {long_label(number)} {group}")
-    replies = send_and_await(sorter, lines).lines().count(reply => reply.starts_with("OK "))
-    expect replies == lines.size
-  }
+  identify_labels(sorter, numbers.map(number => long_label(number)), group)
 }
 
 // The numbers from 1 to `count`.

@@ -3,7 +3,7 @@ import sim
 import server/scenarios {
   close, kill, send_sigterm, set_disk_fault, start, wait, write_bytes, write_bytes_until,
 }
-import ./helpers { Ending, identify, log_in, receive, send, with_server }
+import ./helpers { Ending, identify, log_in, receive, send, with_example_dig, with_server }
 
 with scenarios
 
@@ -22,6 +22,13 @@ test "a member can list the groups, and a sorter can name no other" {
       """
     expect send("ana", "IDENTIFY f1 Mussel") == "OK 1"
     expect send("ana", "IDENTIFY f1 moa") == "ERR no_such_group"
+  })
+}
+
+test "a specialist is refused for their role before their group is looked up" {
+  with_example_dig(() => {
+    log_in(["sue"])
+    expect send("sue", "IDENTIFY a nope") == "ERR not_a_sorter"
   })
 }
 
@@ -49,6 +56,19 @@ test "a label that's pasted with an invisible character doesn't become another f
   })
 }
 
+test "labels that only look alike are different finds" {
+  with_example_dig(() => {
+    log_in(["ana", "ben"])
+    identify(["ana"], "tp2-14 fish")
+    identify(["ben"], "tp2\u{2013}14 fish")
+
+    // With a space for the hyphen, the rest of the label is read as a revision.
+    expect send("ana", "WITHDRAW tp2 14") == "OK 14"
+    expect send("ana", "SHOW tp2-14") == "OPINION ana fish 1\nOK -"
+    expect send("ana", "SHOW tp2") == "OPINION ana - 14\nOK -"
+  })
+}
+
 test "an opinion that was held up on an old connection doesn't undo a later one" {
   with_server(() => {
     log_in(["ana"])
@@ -73,6 +93,16 @@ test "of two opinions with one revision, the name that sorts last counts, and ca
     }
 
     expect send("ana", "SHOW f1") == "OPINION ana pipi 5\nOK -"
+  })
+}
+
+test "the broker can give a revision that's too high to be sent back" {
+  with_example_dig(() => {
+    log_in(["ana"])
+    expect send("ana", "IDENTIFY m fish 9000000000000000000") == "OK 9000000000000000000"
+    expect send("ana", "IDENTIFY m bird") == "OK 9000000000000000001"
+    expect send("ana", "IDENTIFY m bird 9000000000000000001") == "ERR bad_arguments"
+    expect send("ana", "SHOW m") == "OPINION ana bird 9000000000000000001\nOK -"
   })
 }
 

@@ -107,6 +107,19 @@ test "sorters work through the second looks of a small dig" {
   })
 }
 
+test "WAITING and NEXT agree that a find waits only for branches below its agreed group" {
+  with_example_dig(() => {
+    log_in(["ana", "ben", "cy", "dee", "sue"])
+    identify(["ana"], "x mussel")
+    identify(["ben"], "x paphies")
+    identify(["cy"], "x snapper")
+    expect send("sue", "WAITING paphies") == "FIND x bivalve -\nOK 1"
+    expect send("sue", "WAITING fish") == "OK 0"
+    for branch in ["fish", "bivalve"] { expect send("dee", "NEXT {branch}") == "OK -" }
+    expect send("dee", "NEXT paphies") == "OK x"
+  })
+}
+
 // ## Races and failures
 
 // Identifies each find that the sorter is given, until there are none, and returns them.

@@ -4,8 +4,8 @@ import tasks
 import server/scenarios { power_loss, start, wait }
 import ../model { Group, Specialist, Tray }
 import ./helpers {
-  first_finds, identify, identify_all, log_in, long_label, long_listing, ping, receive, send,
-  subscribe, with_server,
+  first_finds, identify, identify_all, identify_labels, log_in, long_label, long_listing, ping,
+  receive, send, send_and_await, subscribe, with_example_dig, with_server,
 }
 
 with scenarios
@@ -92,6 +92,27 @@ test "a sorter who subscribes hears of their own opinion before their next reply
     log_in(["ana"])
     expect send("ana", "SUBSCRIBE fish\nIDENTIFY f1 snapper\nPING")
       == "OK 0\nOK 1\nENTER fish f1 snapper 1\nOK"
+  })
+}
+
+// Past 5,000 suggested finds, a branch is listed by a pass over the dig and not from the index.
+test "a branch's listing is the same however many finds have been suggested for it" {
+  with_example_dig(() => {
+    log_in(["ana", "ben", "sue", "sue again"])
+    for find in ["a", "b", "c"] { identify(["ana"], "{find} mussel") }
+    for opinion in ["a paphies", "b fish", "c mussel"] { identify(["ben"], opinion) }
+    listing = """
+      ENTER bivalve a bivalve 1
+      DISPUTE bivalve b - 1
+      ENTER bivalve c mussel 2
+      OK 2
+      """
+
+    fillers = first_finds(5_002).map(number => "g{number.zero_pad(4)}")
+    identify_labels("ana", fillers[..4_996], "mussel")
+    expect send_and_await("sue", ["SUBSCRIBE bivalve"]) == listing
+    identify_labels("ana", fillers[4_996..], "mussel")
+    expect send_and_await("sue again", ["SUBSCRIBE bivalve"]) == listing
   })
 }
 
