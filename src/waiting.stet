@@ -1,42 +1,17 @@
 // Which finds need another look.
+//
+// The spec function `waits_for` is the rule, and for speed the code has it in two shapes. NEXT asks
+// about the same finds again and again, so the queue works out a `Wait` for each and keeps it.
+// WAITING asks about every find just once, and `is_waiting` answers for a branch without working
+// out the agreed group, which would make the list up to six times as slow.
+//
+// Both are proved to follow the rule, so a change that misses one of them fails its proof.
 import ./agreement { agreed_group, has_enough_support, is_supported, Quorum }
 import ./finds { counted, Find }
 import ./names { Name }
 import ./tree { Lineage, Tree }
 
-// Whether a find is waiting for a branch, or with no branch, for any.
-pub fn is_waiting(opinions: [Lineage], branch: Lineage?, quorum: Quorum) -> Bool {
-  // **Waiting.** It's just as README.md says. No group of a tree has an empty lineage.
-  claim match branch {
-    some(group) => group.is_empty() or result == waits_for(group, opinions, quorum)
-    none => result == any group: List<Name> { waits_for(group, opinions, quorum) }
-  }
-
-  // Nobody is sent to look at a find for a branch that it's in, or that nobody has suggested.
-  claim if result and branch is some(group) { not has_enough_support(group, opinions, quorum) }
-  claim if result { not opinions.is_empty() }
-
-  // WAITING asks this of every find, and working out the agreed group takes several times as long.
-  if branch is some(group) {
-    return opinions.any(opinion => opinion.starts_with(group))
-      and not is_supported(group, opinions, quorum)
-      and not opinions.any(opinion => leads_elsewhere(opinion, group, opinions, quorum))
-  }
-
-  agreed = agreed_group(opinions, quorum)
-  opinions.any(opinion => opinion.size > agreed.size and opinion.starts_with(agreed))
-}
-
-// Whether an opinion parts from a branch, into a group that has enough support.
-fn leads_elsewhere(opinion: [Name], branch: [Name], opinions: [Lineage], quorum: Quorum) -> Bool {
-  for level in 0..min(opinion.size, branch.size) {
-    if opinion[level] != branch[level] {
-      return is_supported(opinion[..level + 1], opinions, quorum)
-    }
-  }
-
-  false
-}
+// ## For NEXT
 
 // What a find is waiting for, worked out once so that it's quick to ask about any branch.
 pub type Wait {
@@ -49,7 +24,7 @@ pub fn Wait.of(opinions: [Lineage], quorum: Quorum) -> Wait? {
   claim describes(result, opinions, quorum)
 
   agreed = agreed_group(opinions, quorum)
-  leads = opinions.filter(opinion => opinion.size > agreed.size and opinion.starts_with(agreed))
+  leads = opinions.filter(opinion => is_lead(opinion, agreed))
   if leads.is_empty() { none } else { Wait { depth: agreed.size, leads } }
 }
 
@@ -57,6 +32,44 @@ pub fn Wait.of(opinions: [Lineage], quorum: Quorum) -> Wait? {
 pub fn Wait.is_for(self, branch: Lineage?) -> Bool {
   group = branch else return true
   group.size > @depth and @leads.any(lead => lead.starts_with(group))
+}
+
+// Whether an opinion names a group below the agreed one, which is what keeps a find waiting.
+fn is_lead(opinion: [Name], agreed: [Name]) -> Bool {
+  opinion.size > agreed.size and opinion.starts_with(agreed)
+}
+
+// ## For WAITING
+
+// Whether a find is waiting for a branch, or with no branch, for any.
+pub fn is_waiting(opinions: [Lineage], branch: Lineage?, quorum: Quorum) -> Bool {
+  // **Waiting.** It's just as README.md says. No group of a tree has an empty lineage.
+  claim branch?.is_empty() == true or result == waits(branch, opinions, quorum)
+
+  // Nobody is sent to look at a find for a branch that it's in, or that nobody has suggested.
+  claim if result and branch is some(group) { not has_enough_support(group, opinions, quorum) }
+  claim if result { not opinions.is_empty() }
+
+  // The agreed group is strictly above a branch unless it's within it, or off to one side.
+  if branch is some(group) {
+    return opinions.any(opinion => opinion.starts_with(group))
+      and not is_supported(group, opinions, quorum)
+      and not opinions.any(opinion => leads_elsewhere(opinion, group, opinions, quorum))
+  }
+
+  agreed = agreed_group(opinions, quorum)
+  opinions.any(opinion => is_lead(opinion, agreed))
+}
+
+// Whether an opinion parts from a branch, into a group that has enough support.
+fn leads_elsewhere(opinion: [Name], branch: [Name], opinions: [Lineage], quorum: Quorum) -> Bool {
+  for level in 0..min(opinion.size, branch.size) {
+    if opinion[level] != branch[level] {
+      return is_supported(opinion[..level + 1], opinions, quorum)
+    }
+  }
+
+  false
 }
 
 // ## Proofs
