@@ -22,7 +22,7 @@ pub fn Queue.new(state: State, family: Tree, quorum: Quorum) -> Queue {
   for row in state.finds.all() {
     invariant entries.is_valid()
     invariant every place: Place {
-      if _rest.rows_left().get(place.1) is none {
+      if _rest.rows_left().get(place.label) is none {
         describes(entries.get(place), opinions_at(place, state, family), quorum)
       } else {
         entries.get(place) is none
@@ -31,7 +31,7 @@ pub fn Queue.new(state: State, family: Tree, quorum: Quorum) -> Queue {
 
     find = row.value()
     if Wait.of(find.lineages(family), quorum) is some(wait) {
-      _ = entries.put((find.opinions.size, row.key()), wait)
+      _ = entries.put(Place { seen_by: find.opinions.size, label: row.key() }, wait)
     }
   }
 
@@ -45,33 +45,37 @@ pub fn Queue.catch_up(edit self, state: State, family: Tree, quorum: Quorum) {
   while @position < state.latest_change {
     invariant if (old self).is_in_step(state, family, quorum) { @is_in_step(state, family, quorum) }
 
-    (seen_by, label) = state.places.get(@position + 1) else {
+    place = state.places.get(@position + 1) else {
       self = Queue(state, family, quorum)
       return
     }
 
     // A sorter's first look moves a find on from the place before.
-    @refresh((seen_by - 1, label), state, family, quorum)
-    @refresh((seen_by, label), state, family, quorum)
+    @refresh(Place { ..place, seen_by: place.seen_by - 1 }, state, family, quorum)
+    @refresh(place, state, family, quorum)
     @position += 1
   }
 }
 
+// Makes the entry at one place right for `state`.
 fn Queue.refresh(edit self, place: Place, state: State, family: Tree, quorum: Quorum) {
   claim @is_right_at(place, state, family, quorum) and @position == old @position
   claim every other: Place {
     other == place or identical(@entries.get(other), (old @entries).get(other))
   }
 
-  (seen_by, label) = place
-  opinions = state.finds.read(label, find => {
-    if find.opinions.size == seen_by { find.lineages(family) } else { List<Lineage>() }
-  })
-
-  _ = match Wait.of(opinions else [], quorum) {
+  _ = match wait_at(place, state, family, quorum) {
     some(wait) => @entries.put(place, wait)
     none => @entries.remove(place)
   }
+}
+
+// Returns none if the find isn't waiting, or isn't at this place because more sorters have seen it.
+fn wait_at(place: Place, state: State, family: Tree, quorum: Quorum) -> Wait? {
+  try state.finds.read(place.label, find => {
+    if find.opinions.size != place.seen_by { return none }
+    Wait.of(find.lineages(family), quorum)
+  })
 }
 
 // The first waiting find that nobody holds, and that's new to this sorter.
@@ -99,7 +103,7 @@ pub fn Queue.choose(self, sorter: Str, branch: Lineage?, holds: Holds, state: St
   claim never uses Find.lineages
 
   proof @offers_what_can_be_given(sorter, branch, holds, state)
-  @first_offer(sorter, branch, holds, state)?.1
+  @first_offer(sorter, branch, holds, state)?.label
 }
 
 fn Queue.first_offer(self, sorter: Str, branch: Lineage?, holds: Holds, state: State) -> Place? {
@@ -118,7 +122,7 @@ fn Queue.first_offer(self, sorter: Str, branch: Lineage?, holds: Holds, state: S
 
     prove identical(entry, all[done])
     prove identical(@entries.get(entry.key), some(entry.value))
-    label = entry.key.1
+    label = entry.key.label
     if entry.value.is_for(branch)
         and not state.has_seen(sorter, label)
         and holds.holder_of(label, state) is none {
@@ -154,7 +158,7 @@ pub proof fn Queue.stays_in_step(
   require after.latest_change == before.latest_change + 1
   require after.finds.differs_only_at(before.finds, label)
   require after.finds.row(label) is some(find)
-    and after.places.row(after.latest_change) == (find.opinions.size, label)
+    and after.places.row(after.latest_change) == Place { seen_by: find.opinions.size, label }
     and (before.finds.row(label) is not some(was)
       or 0 <= find.opinions.size - was.opinions.size <= 1)
   require every number in Int.min_value()..after.latest_change {
@@ -173,18 +177,19 @@ spec fn Queue.is_right_at(self, place: Place, state: State, family: Tree, quorum
   describes(@entries.get(place), opinions_at(place, state, family), quorum)
 }
 
-// The opinions that count for the find that's at this place, if one is.
+// The opinions that count for the find that's at this place. A place with no find has none, and
+// so waits for nothing.
 spec fn opinions_at(place: Place, state: State, family: Tree) -> [Lineage] {
-  match state.finds.row(place.1) {
-    some(find) if find.opinions.size == place.0 => counted(find, family)
+  match state.finds.row(place.label) {
+    some(find) if find.opinions.size == place.seen_by => counted(find, family)
     else => []
   }
 }
 
 // A change that's no longer listed may have been about any place.
 spec fn may_concern(number: Int, place: Place, state: State) -> Bool {
-  (seen_by, label) = state.places.row(number) else return true
-  place.1 == label and seen_by - 1 <= place.0 <= seen_by
+  listed = state.places.row(number) else return true
+  place.label == listed.label and listed.seen_by - 1 <= place.seen_by <= listed.seen_by
 }
 
 spec fn Queue.offers(
@@ -197,8 +202,8 @@ spec fn Queue.offers(
 ) -> Bool {
   @entries.get(place) is some(wait)
     and wait.is_for(branch)
-    and state.opinion_of(place.1, sorter) is none
-    and holds.holder_of(place.1, state) is none
+    and state.opinion_of(place.label, sorter) is none
+    and holds.holder_of(place.label, state) is none
 }
 
 proof fn Queue.offers_what_can_be_given(
@@ -218,8 +223,8 @@ proof fn Queue.offers_what_can_be_given(
         })
           and every place: Place {
             if @offers(place, sorter, branch, holds, state) {
-              place == place_of(place.1, state)
-                and can_give(place.1, sorter, branch, holds, state, family, quorum)
+              place == place_of(place.label, state)
+                and can_give(place.label, sorter, branch, holds, state, family, quorum)
             }
           }
       }
@@ -228,7 +233,7 @@ proof fn Queue.offers_what_can_be_given(
 }
 
 spec fn place_of(label: Name, state: State) -> Place {
-  (state.finds.row(label)?.opinions.size else 0, label)
+  Place { seen_by: state.finds.row(label)?.opinions.size else 0, label }
 }
 
 spec fn can_give(

@@ -18,7 +18,9 @@ const max_finds = 200_000
 const max_places = 10_000
 
 // A find's place in the order of second looks: how many sorters have seen it, and then its label.
-pub type Place = (Int, Name)
+pub data Place { seen_by: Int, label: Name }
+
+pub Place is Ordered
 
 // How many changes are kept for the clients that have yet to be told of them.
 pub type Backlog = Int where it >= 1
@@ -208,7 +210,7 @@ pub fn State.record(
 
   @changes.remove(@latest_change - backlog)
   @changes.remove(@latest_change - backlog - 1)  // `relabel` may have kept one more.
-  @places.put(@latest_change, (find.opinions.size, statement.find))
+  @places.put(@latest_change, Place { seen_by: find.opinions.size, label: statement.find })
   @places.remove(@latest_change - max_places)
   prove every queue: Queue {
     every quorum: Quorum {
