@@ -13,7 +13,7 @@ import ./agreement { Quorum }
 import ./holds { Holds }
 import ./members
 import ./queue { Queue }
-import ./second_looks { Desk, Shelf }
+import ./second_looks { SharedHolds, SharedQueue }
 import ./site { Site }
 import ./state { Backlog, database, State }
 import ./talk
@@ -34,7 +34,7 @@ claim before serve(_, site) {
 claim never uses talk.handle_connection except [serve]
 
 // **Second looks.** There's no other way to come to hold a find.
-claim never uses Desk.give except [second_looks.Seat.next]
+claim never uses SharedHolds.give except [second_looks.Seat.next]
 
 // No reply or notice is held back for a later one.
 claim never uses listener.Connection.send except [wire.send]
@@ -100,9 +100,9 @@ fn main() {
   }
 
   folder: Path = options.data?.path() else "data"
-  with saved_state.Store = database.open_in(folder), Desk = Holds() {
+  with saved_state.Store = database.open_in(folder), SharedHolds = Holds() {
     check_saved_opinions(database.state(), site)
-    with Shelf = Queue(database.state(), site.tree, site.quorum) {
+    with SharedQueue = Queue(database.state(), site.tree, site.quorum) {
       database.upkeep().run(() => serve(options.listen, site))
     }
   }

@@ -14,76 +14,78 @@ import ./tree { name_of }
 import ./waiting { is_waiting }
 import ./wire
 
-pub shared port Desk = Holds { join, snapshot, is_holding, give, release }
+pub shared port SharedHolds = Holds { join, snapshot, is_holding, give, release }
 
 // A panic in a method that edits would end the broker. So the search only reads, and catching up
 // only weighs opinions whose groups were checked when they were saved, or at the start.
-pub shared port Shelf = Queue { catch_up, choose }
+pub shared port SharedQueue = Queue { catch_up, choose }
 
-// A connection's place at the desk. However the connection ends, this ends its hold.
-pub unique type Seat { connection: Int } cleanup Desk.release(connection)
+// A connection's number among the holders. However the connection ends, this ends its hold.
+pub unique type Seat { connection: Int } cleanup SharedHolds.release(connection)
 
-pub fn Seat.new() -> Seat { Seat { connection: Desk.join() } }
+pub fn Seat.new() -> Seat { Seat { connection: SharedHolds.join() } }
 
 // Ends this connection's hold, and has it hold the first find that it can be given.
 //
 // This mustn't wait, or two connections could choose the same find. It reads the state afresh,
 // since the one that the command began with is out of date if its notices were slow to send.
 pub fn Seat.next(self, site: Site, member: Member, group: Name?) -> Name? fails Refusal
-    uses Desk, Shelf, saved_state.Store.state {
+    uses SharedHolds, SharedQueue, saved_state.Store.state {
   // **Second looks.** The choice is for this sorter and branch, once the old hold has ended.
-  claim before Shelf.choose(sorter, branch, holds, state) {
+  claim before SharedQueue.choose(sorter, branch, holds, state) {
     member.is_sorter
       and sorter == member.name
       and branch == (if group is some(name) { site.tree.groups.get(name) } else { none })
-      and Desk.release(connection: @connection) called
+      and SharedHolds.release(connection: @connection) called
       and last saved_state.Database<State>.state(_) returned latest
       and identical(latest.value, state)
-      and last Desk.snapshot returned current
+      and last SharedHolds.snapshot returned current
       and identical(current, holds)
   }
 
   // The queue has just caught up with that state.
-  claim before Shelf.choose(_, _, _, state) {
-    last Shelf.catch_up(followed, family, quorum) returned _
+  claim before SharedQueue.choose(_, _, _, state) {
+    last SharedQueue.catch_up(followed, family, quorum) returned _
       and identical(followed, state)
       and identical(family, site.tree)
       and quorum == site.quorum
   }
 
-  claim before Desk.snapshot() { Desk.release(connection: @connection) called }
+  claim before SharedHolds.snapshot() { SharedHolds.release(connection: @connection) called }
 
   // The connection holds what was chosen, and that's the answer.
-  claim before Desk.give(label, holder) {
+  claim before SharedHolds.give(label, holder) {
     holder == Holder { connection: @connection, sorter: member.name }
-      and last Shelf.choose returned chosen
+      and last SharedQueue.choose returned chosen
       and chosen == label
   }
 
   claim if succeeds {
-    Desk.give.calls.size == Int(result is not none)
-      and last Shelf.choose returned chosen
+    SharedHolds.give.calls.size == Int(result is not none)
+      and last SharedQueue.choose returned chosen
       and chosen == result
   }
 
   // A refusal changes no hold.
   claim fails == (not member.is_sorter or (group is some(name) and not site.tree.groups.has(name)))
-  claim if fails { Desk.release never called and Desk.give never called }
+  claim if fails {
+    SharedHolds.release never called and SharedHolds.give never called
+  }
 
   if not member.is_sorter { fail Refusal.not_a_sorter }
   branch = site.branch(group)
-  Desk.release(@connection)
+  SharedHolds.release(@connection)
   state = database.state()
-  Shelf.catch_up(state, site.tree, site.quorum)
-  label = try Shelf.choose(member.name, branch, Desk.snapshot(), state)
-  Desk.give(label, Holder { connection: @connection, sorter: member.name })
+  SharedQueue.catch_up(state, site.tree, site.quorum)
+  label = try SharedQueue.choose(member.name, branch, SharedHolds.snapshot(), state)
+  SharedHolds.give(label, Holder { connection: @connection, sorter: member.name })
   label
 }
 
 pub fn Seat.release(self, member: Member) fails Refusal {
   if not member.is_sorter { fail Refusal.not_a_sorter }
-  if not Desk.is_holding(@connection, database.state()) { fail Refusal.not_holding }
-  Desk.release(@connection)
+  if not SharedHolds.is_holding(@connection, database.state()) { fail Refusal.not_holding }
+  SharedHolds.release(@connection)
 }
 
 // Sends a line for each waiting find, and returns how many there are.
@@ -91,7 +93,7 @@ pub fn list(edit connection: Connection, edit feed: Feed, site: Site, group: Nam
   branch = site.branch(group)
 
   // The opinions and the holds are of one moment, and the notices are brought up to it.
-  (state, holds) = (database.state(), Desk.snapshot())
+  (state, holds) = (database.state(), SharedHolds.snapshot())
   feed.catch_up(edit connection, state)
 
   var count = 0, batch = ""

@@ -11,7 +11,7 @@ import ./members { Member, Members }
 import ./names { Name }
 import ./protocol { max_line_size }
 import ./refusal { Refusal }
-import ./second_looks { Seat, Shelf }
+import ./second_looks { Seat, SharedQueue }
 import ./site { Site }
 import ./state { database, State, Statement }
 import ./tree { name_of }
@@ -93,7 +93,7 @@ fn respond(
 
   // Every change comes from a command, so this keeps the queue from falling far behind.
   state = database.state()
-  Shelf.catch_up(state, site.tree, site.quorum)
+  SharedQueue.catch_up(state, site.tree, site.quorum)
 
   // A reply comes after the notices for everything that was confirmed before its command.
   feed.catch_up(edit connection, state)
