@@ -113,11 +113,7 @@ pub fn Feed.subscribe(
   // The listing and the position come from one state, so no change is missed or counted twice.
   @catch_up(edit connection, state)
   branch = site.tree.lineage(group)
-  subscription = match state.suggested_for(branch, site.tree, max_labels) {
-    some(labels) => list_finds(edit connection, state, labels, branch, site.quorum, site.tree)
-    none => list_branch(edit connection, state, branch, site.quorum, site.tree)
-  }
-
+  subscription = list_branch(edit connection, state, branch, site.quorum, site.tree)
   @subscriptions[group] = subscription
   subscription.count
 }
@@ -131,6 +127,7 @@ fn list_branch(
   quorum: Quorum,
   family: Tree,
 ) -> Subscription {
+  proved require not branch.is_empty()
   claim if succeeds {
     result.branch == branch
       and result.quorum == quorum
@@ -140,63 +137,45 @@ fn list_branch(
   var subscription = Subscription(branch, quorum), batch = ""
   spec var unlisted = state.finds.contents()
   proof state.finds_are_counted_row_by_row(branch, quorum, family)
-  for row in state.finds.all() {
-    invariant subscription.branch == branch and subscription.quorum == quorum
-    invariant every label: Name { identical(unlisted.get(label), _rest.rows_left().get(label)) }
-    invariant subscription.count + rows_in_branch(unlisted, branch, quorum, family)
-      == state.finds_in_branch(branch, quorum, family)
+  if state.suggested_for(branch, family, max_labels) is some(labels) {
+    // The branch is small, so only the finds that someone has suggested for it are looked up.
+    for done, label in labels {
+      invariant every other: Name {
+        identical(
+          unlisted.get(other),
+          if labels[..done].has(other) { none } else { state.finds.row(other) },
+        )
+      }
 
-    prove identical(unlisted.get(row.key()), some(row.value()))
-    proof one_row_less(unlisted, row.key(), branch, quorum, family)
-    spec unlisted = unlisted.without(row.key())
+      invariant subscription.count + rows_in_branch(unlisted, branch, quorum, family)
+        == state.finds_in_branch(branch, quorum, family)
 
-    change = Change { find: row.key(), before: [], after: row.value().lineages(family) }
-    add_notices(edit batch, edit subscription, change)
-    wire.pace(edit connection, edit batch, state)
-  }
+      spec unlisted = unlisted.without(label)
 
-  wire.send_holding(edit connection, batch, state)
-  subscription
-}
-
-// Does the same, but looks only at the finds that someone has suggested for the branch.
-fn list_finds(
-  edit connection: Connection,
-  state: State,
-  labels: [Name],
-  branch: Lineage,
-  quorum: Quorum,
-  family: Tree,
-) -> Subscription {
-  proved require state.are_all_suggested(labels, branch, family)
-  claim if succeeds {
-    result.branch == branch
-      and result.quorum == quorum
-      and result.count == state.finds_in_branch(branch, quorum, family)
-  }
-
-  var subscription = Subscription(branch, quorum), batch = ""
-  spec var unlisted = state.finds.contents()
-  proof state.finds_are_counted_row_by_row(branch, quorum, family)
-  for done, label in labels {
-    invariant every other: Name {
-      identical(
-        unlisted.get(other),
-        if labels[..done].has(other) { none } else { state.finds.row(other) },
-      )
+      after = state.finds.read(label, find => find.lineages(family)) else panic("it's indexed")
+      add_notices(edit batch, edit subscription, Change { find: label, before: [], after })
+      wire.pace(edit connection, edit batch, state)
     }
 
-    invariant subscription.count + rows_in_branch(unlisted, branch, quorum, family)
-      == state.finds_in_branch(branch, quorum, family)
+    proof no_rows_in_branch(unlisted, branch, quorum, family)
+  } else {
+    // It has too many finds to keep their labels, so this goes through the whole dig.
+    for row in state.finds.all() {
+      invariant subscription.branch == branch and subscription.quorum == quorum
+      invariant every label: Name { identical(unlisted.get(label), _rest.rows_left().get(label)) }
+      invariant subscription.count + rows_in_branch(unlisted, branch, quorum, family)
+        == state.finds_in_branch(branch, quorum, family)
 
-    spec unlisted = unlisted.without(label)
+      prove identical(unlisted.get(row.key()), some(row.value()))
+      proof one_row_less(unlisted, row.key(), branch, quorum, family)
+      spec unlisted = unlisted.without(row.key())
 
-    after = state.finds.read(label, find => find.lineages(family)) else panic("it's indexed")
-    add_notices(edit batch, edit subscription, Change { find: label, before: [], after })
-    wire.pace(edit connection, edit batch, state)
+      after = row.value().lineages(family)
+      add_notices(edit batch, edit subscription, Change { find: row.key(), before: [], after })
+      wire.pace(edit connection, edit batch, state)
+    }
   }
 
-  proof no_rows_in_branch(unlisted, branch, quorum, family)
   wire.send_holding(edit connection, batch, state)
   subscription
 }
