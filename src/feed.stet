@@ -77,7 +77,7 @@ pub fn Feed.catch_up(edit self, edit connection: Connection, state: State) {
     }
   }
 
-  if not batch.is_empty() { wire.send_holding(edit connection, batch, state) }
+  if not batch.is_empty() { wire.send_unless_too_slow(edit connection, batch, state) }
   @position = state.latest_change
 }
 
@@ -176,7 +176,7 @@ fn list_branch(
     }
   }
 
-  wire.send_holding(edit connection, batch, state)
+  wire.send_unless_too_slow(edit connection, batch, state)
   subscription
 }
 

@@ -122,6 +122,6 @@ pub fn list(edit connection: Connection, edit feed: Feed, site: Site, group: Nam
     sorters = next_sorters else break
   }
 
-  wire.send_holding(edit connection, batch, state)
+  wire.send_unless_too_slow(edit connection, batch, state)
   count
 }

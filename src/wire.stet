@@ -28,9 +28,13 @@ pub fn send(edit connection: Connection, text: [u8]) {
   connection.flush()
 }
 
-// Sends text while the caller holds `state`. Rather than let that use up the memory that the
-// sorters need, it fails, so that the caller lets go.
-pub fn send_holding(edit connection: Connection, text: [u8], state: State) {
+// Sends text that was worked out from `state`, which the caller keeps in memory meanwhile. Rather
+// than let that use up the memory that the sorters need, it fails, so that the caller lets go.
+//
+// It writes to the socket itself, because a `Connection` can't say how much of an interrupted write
+// went out, and the rest has to be sent before the goodbye. This overtakes nothing, since only
+// `send` writes through the connection, and that leaves nothing in its buffer.
+pub fn send_unless_too_slow(edit connection: Connection, text: [u8], state: State) {
   socket = connection.socket
   :sent(at_once) = Net.write_some(socket, text) else fail EndReason.aborted
   if at_once == text.size { return }
@@ -59,7 +63,7 @@ fn wait_until_costly(position: Int) {
 // Sends the batch if it's full, and gives the other connections their turn.
 pub fn pace(edit connection: Connection, edit batch: Text, state: State) {
   if batch.size >= batch_size {
-    send_holding(edit connection, batch, state)
+    send_unless_too_slow(edit connection, batch, state)
     batch.clear()
   }
 
