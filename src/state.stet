@@ -13,6 +13,9 @@ import ./tree { Lineage, Tree }
 
 const max_finds = 200_000
 
+// A statement is one change, and a RELABEL is one for each of its labels.
+const max_changes_per_save = 2
+
 // The queue catches up at every command, so it's only behind by the changes that were saved
 // together.
 const max_places = 10_000
@@ -177,13 +180,7 @@ pub fn State.record(
   }
 
   // **Running count.** No count is put out of step, however far behind it is.
-  claim every subscription: Subscription {
-    every position: Int {
-      if (old self).accounts_for(subscription, position, family) {
-        @accounts_for(subscription, position, family)
-      }
-    }
-  }
+  claim @keeps_counts_of(old self, family)
 
   // **Second looks.** Nor is the queue.
   claim every queue: Queue {
@@ -192,34 +189,9 @@ pub fn State.record(
     }
   }
 
-  @check_room(statement.find)
-  var find = @finds.get(statement.find) else Find()
-  before = find.lineages(family)
-  revision = statement.revision else find.next_revision(sorter)
-  if not find.record(sorter, Opinion { revision, group: statement.group }) {
-    fail Refusal.superseded
-  }
-
-  @finds.put(statement.find, find)
-  @latest_change += 1
-  @changes.put(@latest_change, Change {
-    find: statement.find,
-    before,
-    after: find.lineages(family),
-  })
-
-  @changes.remove(@latest_change - backlog)
-  @changes.remove(@latest_change - backlog - 1)  // `relabel` may have kept one more.
-  @places.put(@latest_change, Place { seen_by: find.opinions.size, label: statement.find })
-  @places.remove(@latest_change - max_places)
-  prove every queue: Queue {
-    every quorum: Quorum {
-      if queue.is_in_step(old self, family, quorum) { queue.is_in_step(self, family, quorum) }
-    }
-  } by {
-    queue.stays_in_step(old self, self, statement.find, family, quorum)
-  }
-
+  last_saved = @latest_change
+  revision = @apply(sorter, statement, family)
+  @trim_backlog(backlog, last_saved)
   revision
 }
 
@@ -295,13 +267,7 @@ pub fn State.relabel(
   }
 
   // **Running count.** No count is put out of step, however far behind it is.
-  claim every subscription: Subscription {
-    every position: Int {
-      if (old self).accounts_for(subscription, position, family) {
-        @accounts_for(subscription, position, family)
-      }
-    }
-  }
+  claim @keeps_counts_of(old self, family)
 
   // **Second looks.** Nor is the queue.
   claim every queue: Queue {
@@ -316,14 +282,65 @@ pub fn State.relabel(
   if wrong != right and target.opinions.get(sorter)?.group is not none { fail Refusal.has_opinion }
   @check_room(right)
   revision = max(moving.revision, target.next_revision(sorter))
-  opinion = Statement { find: right, group, revision }
 
-  // Withdrawing it first would have specialists hear the find leave and come back.
-  if wrong == right { return @record(sorter, opinion, family, backlog) }
+  // If the labels are the same, a withdrawal would have specialists hear the find leave and return.
+  last_saved = @latest_change
+  if wrong != right {
+    _ = @apply(sorter, Statement { find: wrong, group: none, revision: none }, family)
+  }
 
-  // No client can be told of the withdrawal until both are saved, so the backlog has to hold both.
-  _ = @record(sorter, Statement { find: wrong, group: none, revision: none }, family, backlog)
-  @record(sorter, opinion, family, max(backlog, 2))
+  _ = @apply(sorter, Statement { find: right, group, revision }, family)
+  @trim_backlog(backlog, last_saved)
+  revision
+}
+
+// Makes a statement count, and lists the change for the subscribers and for the queue.
+fn State.apply(edit self, sorter: Str, statement: Statement, family: Tree) -> Revision
+    fails Refusal {
+  claim @keeps_counts_of(old self, family)
+
+  @check_room(statement.find)
+  var find = @finds.get(statement.find) else Find()
+  before = find.lineages(family)
+  revision = statement.revision else find.next_revision(sorter)
+  if not find.record(sorter, Opinion { revision, group: statement.group }) {
+    fail Refusal.superseded
+  }
+
+  @finds.put(statement.find, find)
+  @list_change(Change { find: statement.find, before, after: find.lineages(family) })
+  @list_place(Place { seen_by: find.opinions.size, label: statement.find })
+  prove every queue: Queue {
+    every quorum: Quorum {
+      if queue.is_in_step(old self, family, quorum) { queue.is_in_step(self, family, quorum) }
+    }
+  } by {
+    queue.stays_in_step(old self, self, statement.find, family, quorum)
+  }
+
+  revision
+}
+
+fn State.list_change(edit self, take change: Change) {
+  @latest_change += 1
+  @changes.put(@latest_change, change)
+}
+
+// Notes where the latest change left its find.
+fn State.list_place(edit self, take place: Place) {
+  @places.put(@latest_change, place)
+  @places.remove(@latest_change - max_places)
+}
+
+// Drops the changes that no longer fit in the backlog. No client can be told of those after number
+// `last_saved` until all of them are saved, so they stay however small it is.
+fn State.trim_backlog(edit self, backlog: Backlog, last_saved: Int) {
+  claim every family: Tree { @keeps_counts_of(old self, family) }
+
+  oldest_kept = min(@latest_change - backlog, last_saved) + 1
+
+  // Earlier saves have dropped all but one save's worth, and `remove_range` would slow an upload.
+  for number in oldest_kept - max_changes_per_save..oldest_kept { @changes.remove(number) }
 }
 
 // Returns the labels of the finds that have an opinion in support of a branch, in order, or none if

@@ -28,12 +28,12 @@ pub const options: listener.Options = listener.Options {
 
 pub fn handle_connection(edit connection: listener.Connection, site: Site) {
   // **Nobody else.** An opinion is recorded only under the name of the sorter who logged in.
-  claim before State.record(_, sorter, _, _, _) {
+  claim before State.apply(_, sorter, _, _) {
     any Members.log_in(_, _, _) returned member { member.is_sorter and member.name == sorter }
   }
 
   // Opinions and counts go by the same tree.
-  claim before State.record(_, _, _, family, _) { identical(family, site.tree) }
+  claim before State.apply(_, _, _, family) { identical(family, site.tree) }
   claim before Feed.subscribe(_, _, given, _, _) {
     identical(given.tree, site.tree) and given.quorum == site.quorum
   }

@@ -1,7 +1,7 @@
-// The terms in which `State.record` and the feed state their claims about running counts.
+// The terms in which the state and the feed state their claims about running counts.
 //
 // A feed only sees the state now and then. Each look leaves a count equal to the finds in its
-// branch, and each `State.record` until the next look keeps it accounted for.
+// branch, and each save until the next look keeps it accounted for.
 part of state
 
 import ../agreement { has_enough_support }
@@ -38,6 +38,17 @@ pub spec fn State.accounts_for(
       subscription.count + @net_entries(branch, quorum, position, @latest_change)
         == @finds_in_branch(branch, quorum, family)
     }
+}
+
+// Whether every subscription that was accounted for `earlier` still is.
+spec fn State.keeps_counts_of(self, earlier: State, family: Tree) -> Bool {
+  every subscription: Subscription {
+    every position: Int {
+      if earlier.accounts_for(subscription, position, family) {
+        @accounts_for(subscription, position, family)
+      }
+    }
+  }
 }
 
 // A count that has followed every change is accounted for just when it's right.
