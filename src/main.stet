@@ -20,8 +20,8 @@ import ./talk
 import ./tree { Tree }
 import ./wire
 
-// Every save is made by `publish` or `relabel` for a connection, so the claims on those three cover
-// them all.
+// Every save is made by `publish` or `relabel`, and only `handle_connection` leads to them. So the
+// claims on those three functions cover every save.
 claim never uses saved_state.Database.change except [talk.publish, talk.relabel]
 claim never uses talk.publish except [talk.handle_connection]
 claim never uses talk.relabel except [talk.handle_connection]

@@ -33,3 +33,7 @@ pub fn Members.log_in(self, socket: net.Conn, token: Str) -> Member fails Refusa
     :try_later => fail Refusal.try_later
   }
 }
+
+pub fn Member.check_sorter(self) fails Refusal {
+  if not @is_sorter { fail Refusal.not_a_sorter }
+}

@@ -72,7 +72,7 @@ pub fn Seat.next(self, site: Site, member: Member, group: Name?) -> Name? fails 
     SharedHolds.release never called and SharedHolds.give never called
   }
 
-  if not member.is_sorter { fail Refusal.not_a_sorter }
+  member.check_sorter()
   branch = site.branch(group)
   SharedHolds.release(@connection)
   state = database.state()
@@ -83,7 +83,7 @@ pub fn Seat.next(self, site: Site, member: Member, group: Name?) -> Name? fails 
 }
 
 pub fn Seat.release(self, member: Member) fails Refusal {
-  if not member.is_sorter { fail Refusal.not_a_sorter }
+  member.check_sorter()
   if not SharedHolds.is_holding(@connection, database.state()) { fail Refusal.not_holding }
   SharedHolds.release(@connection)
 }

@@ -159,16 +159,9 @@ fn publish(site: Site, member: Member, statement: Statement) -> Text fails Refus
       and if recorded.group is some(group) { family.groups.has(group) }
   }
 
-  if not member.is_sorter { fail Refusal.not_a_sorter }
+  member.check_sorter()
   if statement.group is some(group) { site.check_group(group) }
-  revision = database.change(
-    rules.no_caller(),
-    (state, _) => state.record(member.name, statement, site.tree, site.backlog),
-  ) catch error.Error(failure) {
-    fail report_failed_save(failure)
-  }
-
-  "OK {revision}"
+  save(state => state.record(member.name, statement, site.tree, site.backlog))
 }
 
 // The opinion is looked up and moved in one change, so that neither a crash nor the sorter's other
@@ -195,21 +188,21 @@ fn relabel(site: Site, member: Member, wrong: Name, right: Name) -> Text fails R
       and identical(family, site.tree)
   }
 
-  if not member.is_sorter { fail Refusal.not_a_sorter }
+  member.check_sorter()
+  save(state => state.relabel(member.name, wrong, right, site.tree, site.backlog))
+}
+
+// Makes one change to the state, and returns the reply once it's on disk.
+fn save(make_edit: fn(edit State) -> Revision fails Refusal) -> Text fails Refusal {
   revision = database.change(
     rules.no_caller(),
-    (state, _) => state.relabel(member.name, wrong, right, site.tree, site.backlog),
+    (state, _) => make_edit(edit state),
   ) catch error.Error(failure) {
-    fail report_failed_save(failure)
+    Log.line("can't save an opinion: {failure}")
+    fail if failure.had_no_effect() { Refusal.try_later } else { Refusal.maybe_saved }
   }
 
   "OK {revision}"
-}
-
-// Logs the failure, and returns what to tell the sorter.
-fn report_failed_save(failure: error.Error) -> Refusal {
-  Log.line("can't save an opinion: {failure}")
-  if failure.had_no_effect() { :try_later } else { :maybe_saved }
 }
 
 // The listener calls this whenever a connection ends, unless handle_connection returned normally.
