@@ -33,41 +33,54 @@ pub fn parse_login(line: [u8]) -> Text fails Refusal {
 pub fn parse_command(line: [u8]) -> Command fails Refusal {
   words = (line.utf8() else fail Refusal.bad_arguments).words().list()
   verb = words.first() else fail Refusal.unknown_command
-  match (verb.upper_ascii()[..], words[1..]) {
-    ("IDENTIFY", [find, group, ..]) => parse_statement(find, parse_name(group), words[3..])
-    ("WITHDRAW", [find, ..]) => parse_statement(find, none, words[2..])
-    ("RELABEL", [wrong, right]) => :relabel(parse_name(wrong), parse_name(right))
-    ("SUBSCRIBE", [group]) => :subscribe(parse_name(group))
-    ("UNSUBSCRIBE", [group]) => :unsubscribe(parse_name(group))
-    ("SHOW", [find]) => :show(parse_name(find))
-    ("WAITING", _) => :waiting(parse_branch(words[1..]))
-    ("NEXT", _) => :next(parse_branch(words[1..]))
-    ("RELEASE", []) => :release
-    ("TREE", []) => :tree
-    ("PING", []) => :ping
-    ("IDENTIFY" | "WITHDRAW" | "RELABEL" | "SUBSCRIBE" | "UNSUBSCRIBE" | "SHOW", _) =>
-      fail Refusal.bad_arguments
-    ("RELEASE" | "TREE" | "PING", _) => fail Refusal.bad_arguments
+  var arguments = Arguments { unread: words[1..] }
+  command: Command = match verb.upper_ascii()[..] {
+    "IDENTIFY" => :publish(Statement {
+      find: arguments.name(),
+      group: arguments.name(),
+      revision: arguments.optional_revision(),
+    })
+    "WITHDRAW" => :publish(Statement {
+      find: arguments.name(),
+      group: none,
+      revision: arguments.optional_revision(),
+    })
+    "RELABEL" => :relabel(arguments.name(), arguments.name())
+    "SUBSCRIBE" => :subscribe(arguments.name())
+    "UNSUBSCRIBE" => :unsubscribe(arguments.name())
+    "SHOW" => :show(arguments.name())
+    "WAITING" => :waiting(arguments.optional_name())
+    "NEXT" => :next(arguments.optional_name())
+    "RELEASE" => :release
+    "TREE" => :tree
+    "PING" => :ping
     else => fail Refusal.unknown_command
   }
+
+  if not arguments.unread.is_empty() { fail Refusal.bad_arguments }
+  command
 }
 
-fn parse_statement(find: Str, group: Name?, rest: [Str]) -> Command fails Refusal {
-  revision: Revision? = match rest {
-    [] => none
-    [word] if word.parse_digits(10) is some(number) and 1 <= number <= max_revision => number
-    else => fail Refusal.bad_arguments
-  }
+// The words after a verb, which are read from left to right.
+type Arguments { unread: [Str] }
 
-  :publish(Statement { find: parse_name(find), group, revision })
+fn Arguments.name(edit self) -> Name fails Refusal {
+  @optional_name() else fail Refusal.bad_arguments
 }
 
-fn parse_branch(words: [Str]) -> Name? fails Refusal {
-  match words {
-    [] => none
-    [group] => parse_name(group)
-    else => fail Refusal.bad_arguments
-  }
+fn Arguments.optional_name(edit self) -> Name? fails Refusal {
+  word = try @next_word()
+  some(names.parse(word) else fail Refusal.bad_arguments)
 }
 
-fn parse_name(word: Str) -> Name fails Refusal { names.parse(word) else fail Refusal.bad_arguments }
+fn Arguments.optional_revision(edit self) -> Revision? fails Refusal {
+  word = try @next_word()
+  if word.parse_digits(10) is some(number) and 1 <= number <= max_revision { return number }
+  fail Refusal.bad_arguments
+}
+
+fn Arguments.next_word(edit self) -> Str? {
+  word = try @unread.first()
+  @unread = @unread[1..]
+  word
+}

@@ -27,6 +27,32 @@ test "RELABEL takes two labels, which are read like any others" {
   expect parse_command("RELABEL b9 {label}") fails :bad_arguments
 }
 
+test "each verb takes just its own number of arguments" {
+  (verb, fewest, most) = each(
+    ("IDENTIFY", 2, 3),
+    ("WITHDRAW", 1, 2),
+    ("RELABEL", 2, 2),
+    ("SUBSCRIBE", 1, 1),
+    ("UNSUBSCRIBE", 1, 1),
+    ("SHOW", 1, 1),
+    ("WAITING", 0, 1),
+    ("NEXT", 0, 1),
+    ("RELEASE", 0, 0),
+    ("TREE", 0, 0),
+    ("PING", 0, 0),
+  )
+  for count in 0..=4 {
+    arguments = " 7".repeat(count)  // This is both a name and a revision.
+    if fewest <= count <= most {
+      expect parse_command("{verb}{arguments}") succeeds
+    } else {
+      expect parse_command("{verb}{arguments}") fails :bad_arguments
+    }
+
+    expect parse_command("{verb}S{arguments}") fails :unknown_command
+  }
+}
+
 test "any line is read or refused" (rest: List<u8>) {
   line = concat([each("", "IDENTIFY ", "IDENTIFY f1 pipi ", "RELABEL f1 ", "LOGIN "), rest])
   _ = parse_command(line) catch _ {}
