@@ -4,9 +4,8 @@ import sys
 from pathlib import Path
 
 sys.path.insert(0, str(Path(__file__).resolve().parent.parent / "test"))
-from broker import LARGE_TREE, Client, fresh_broker, label, species_of, start, upload, within
-
-FINDS = 200_000
+from broker import LARGE_TREE, MAX_FINDS, Client
+from broker import fresh_broker, label, running_broker, species_of, upload, within
 
 
 def expect_nothing(seconds, what, sorter, command):
@@ -15,12 +14,10 @@ def expect_nothing(seconds, what, sorter, command):
 
 
 with fresh_broker(LARGE_TREE):
-    upload([[f"IDENTIFY {label(number)} {species_of(number)}" for number in range(FINDS)]] * 10)
+    share = [f"IDENTIFY {label(number)} {species_of(number)}" for number in range(MAX_FINDS)]
+    upload([share] * 10)
     expect_nothing(0.1, "NEXT with every find agreed", "zoe", "NEXT")
 
 # With this quorum every find is waiting.
-server = start(quorum=11)
-try:
+with running_broker(quorum=11):
     expect_nothing(1, "NEXT by a sorter who has seen them all", "s0", "NEXT")
-finally:
-    server.kill()

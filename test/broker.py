@@ -7,6 +7,7 @@ from contextlib import contextmanager
 from pathlib import Path
 from shutil import rmtree
 
+MAX_FINDS = 200_000  # as many as the broker holds
 SORTERS = 200
 PORT = int(os.environ["PORT"])
 FLAGS = f"--listen 127.0.0.1:{PORT} --tree tree.txt --members members.txt"
@@ -32,23 +33,24 @@ def write_files(tree):
             print(f"s{sorter} 1 the-secret-token-of-s{sorter}", file=members)
 
 
-def start(quorum=2, **settings):
+# Runs the broker on the files and data that are there, and kills it afterwards.
+@contextmanager
+def running_broker(quorum=2, **settings):
     command = [*COMMAND, "--quorum", str(quorum)]
     server = subprocess.Popen(command, stdout=subprocess.PIPE, env=os.environ | settings)
-    assert server.stdout.readline().startswith(b"listening on"), "the broker didn't start"
-    return server
-
-
-@contextmanager
-def fresh_broker(tree, **settings):
-    rmtree("data", ignore_errors=True)
-    write_files(tree)
-    server = start(**settings)
     try:
+        greeting = timed("starting", server.stdout.readline)
+        assert greeting.startswith(b"listening on"), "the broker didn't start"
         yield server
     finally:
         server.kill()
         server.wait()
+
+
+def fresh_broker(tree, **settings):
+    rmtree("data", ignore_errors=True)
+    write_files(tree)
+    return running_broker(**settings)
 
 
 class Client:
@@ -122,8 +124,8 @@ def listing_of(client, command):
     return client.read_listing()
 
 
-# Subscribes to each branch in turn, on one connection.
-def follow(what, listings):
+# Subscribes to each branch in turn, on one connection, and expects its listing.
+def subscribe_to_each(what, listings):
     sue, deadline = Client("sue"), time.monotonic() + 10
 
     def subscribe():

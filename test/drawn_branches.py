@@ -3,9 +3,7 @@
 import random
 from collections import defaultdict
 
-from broker import follow, fresh_broker, identify, label
-
-FINDS = 200_000
+from broker import MAX_FINDS, fresh_broker, identify, label, subscribe_to_each
 
 
 # Returns the lineage of each group, in the order of an outline.
@@ -41,10 +39,10 @@ def listing_for(branch, finds):
 
 # The branches are of all shapes and sizes, and have finds that are agreed, disputed or both.
 def follow_drawn_branches(draw, tree):
-    opinions = [draw.choices(tree, k=draw.choice([1] * 8 + [2, 3])) for _ in range(FINDS)]
-    for find in draw.sample(opinions, FINDS // 20):
+    opinions = [draw.choices(tree, k=draw.choice([1] * 8 + [2, 3])) for _ in range(MAX_FINDS)]
+    for find in draw.sample(opinions, MAX_FINDS // 20):
         find.append(find[0][: draw.randint(1, len(find[0]))])
-    identify(range(FINDS), lambda number: [opinion[-1] for opinion in opinions[number]])
+    identify(range(MAX_FINDS), lambda number: [opinion[-1] for opinion in opinions[number]])
 
     supported = defaultdict(dict)
     for number, find in enumerate(opinions):
@@ -53,7 +51,7 @@ def follow_drawn_branches(draw, tree):
                 supported[group][number] = find
     branches = draw.sample(tree, 1_000)
     listings = {branch[-1]: listing_for(branch, supported[branch[-1]]) for branch in branches}
-    follow("following 1,000 branches", listings)
+    subscribe_to_each("following 1,000 branches", listings)
 
 
 draw = random.Random(1)

@@ -8,15 +8,13 @@ import time
 from concurrent.futures import ThreadPoolExecutor
 from pathlib import Path
 
-from broker import COMMAND, DEPTH, LARGE_TREE, PHYLA, SORTERS, SPECIES
-from broker import Client, start, timed, write_files
-
-FINDS = 200_000
+from broker import COMMAND, DEPTH, LARGE_TREE, MAX_FINDS, PHYLA, SORTERS, SPECIES
+from broker import Client, fresh_broker, running_broker, timed, write_files
 
 
 def sort_share(sorter):
     client = Client(f"s{sorter}")
-    finds = range(sorter, FINDS, SORTERS)
+    finds = range(sorter, MAX_FINDS, SORTERS)
     client.send("\n".join(f"IDENTIFY f{n} p{n % PHYLA}_species{n % SPECIES}" for n in finds))
     for _ in finds:
         assert client.read() == "OK 1"
@@ -24,7 +22,7 @@ def sort_share(sorter):
 
 def hear_whole_phylum(client, phylum):
     heard = set()
-    while len(heard) < FINDS // PHYLA:
+    while len(heard) < MAX_FINDS // PHYLA:
         event, _, find, group, count = client.read().split()
         heard.add(find)
         n = int(find[1:])
@@ -47,13 +45,13 @@ def list_phylum():
     client = Client("sue")
     client.send("SUBSCRIBE p1_level5")
     hear_whole_phylum(client, 1)
-    assert client.read() == f"OK {FINDS // PHYLA}"
+    assert client.read() == f"OK {MAX_FINDS // PHYLA}"
 
 
 # Moves a fifth of a sorter's finds from phylum 3 to phylum 0, or from 0 to 3, and returns them.
 def reroute_share(sorter):
     client = Client(f"s{sorter}")
-    finds = range(sorter, FINDS, SORTERS * 5)
+    finds = range(sorter, MAX_FINDS, SORTERS * 5)
     client.send("\n".join(f"IDENTIFY f{n} p{3 - n % PHYLA}_level0" for n in finds))
     for _ in finds:
         assert client.read() == "OK 2"
@@ -85,7 +83,7 @@ def list_while_rerouting():
             entered.append(pool.submit(reroute_share, first))
             left.append(pool.submit(reroute_share, first + 3))
 
-    expected = {f"f{n}" for n in range(3, FINDS, PHYLA)}
+    expected = {f"f{n}" for n in range(3, MAX_FINDS, PHYLA)}
     expected = expected.difference(*(job.result() for job in left))
     expected = expected.union(*(job.result() for job in entered))
     for job in listings:
@@ -117,7 +115,7 @@ def list_waiting():
     def read_listing():
         client = Client("sue")
         client.send("WAITING")
-        return [client.read() for _ in range(FINDS + 1)]
+        return [client.read() for _ in range(MAX_FINDS + 1)]
 
     other = Client("sue")
     with ThreadPoolExecutor(1) as pool:
@@ -126,8 +124,8 @@ def list_waiting():
             assert ask_promptly(other, "PING") == "OK"
 
     # Two sorters have seen f99999, and all of them have seen f0.
-    seen_once = sorted(f"f{n}" for n in range(1, FINDS) if n != 99_999)
-    last_lines = ["FIND f99999 - -", f"FIND f0 p2_level{DEPTH - 2} -", f"OK {FINDS}"]
+    seen_once = sorted(f"f{n}" for n in range(1, MAX_FINDS) if n != 99_999)
+    last_lines = ["FIND f99999 - -", f"FIND f0 p2_level{DEPTH - 2} -", f"OK {MAX_FINDS}"]
     assert listing.result() == [f"FIND {find} - -" for find in seen_once] + last_lines
     return seen_once
 
@@ -193,15 +191,11 @@ def correct_labels():
     assert ask_promptly(client, "RELABEL f90002 f0") == "OK 3"
 
 
-write_files(LARGE_TREE)
-server = start(quorum=1)
-try:
+with fresh_broker(LARGE_TREE, quorum=1):
     timed("identifying every find", fill)
     assert Client("s0").ask("IDENTIFY one_too_many p0_level0") == "ERR full"
 
-    server.kill()
-    server.wait()
-    server = timed("restarting", lambda: start(quorum=1))
+with running_broker(quorum=1) as server:
     timed("listing a phylum", list_phylum)
     timed("listings while finds are rerouted", list_while_rerouting)
     timed("a quarrel among all the sorters", quarrel)
@@ -211,13 +205,12 @@ try:
     assert Client("zoe").ask("IDENTIFY f99999 p0_level0") == "OK 1"
     server.terminate()
     assert server.wait(20) == 0, "the broker didn't stop cleanly"
-    timed("refusing a renamed sorter", refuse_a_new_name)
 
-    write_files(LARGE_TREE)
-    server = start(quorum=2)
+timed("refusing a renamed sorter", refuse_a_new_name)
+write_files(LARGE_TREE)
+
+with running_broker(quorum=2):
     seen_once = timed("listing every find as waiting", list_waiting)
     timed("second looks by all the sorters", lambda: take_second_looks(seen_once))
     refuse_a_new_label()
     timed("correcting labels", correct_labels)
-finally:
-    server.kill()

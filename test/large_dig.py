@@ -3,10 +3,8 @@
 import time
 from concurrent.futures import ThreadPoolExecutor
 
-from broker import LARGE_TREE, PHYLA, SMALL_TREE, SPECIES
-from broker import Client, follow, fresh_broker, identify, label, listing_of, species_of, within
-
-FINDS = 200_000
+from broker import LARGE_TREE, MAX_FINDS, PHYLA, SMALL_TREE, SPECIES, Client
+from broker import fresh_broker, identify, label, listing_of, species_of, subscribe_to_each, within
 
 
 def twenty_sorters():
@@ -15,7 +13,7 @@ def twenty_sorters():
 
 # Only the last thousand finds are waiting.
 def take_late_second_looks():
-    identify(range(FINDS), lambda number: ["mussel"] * (2 if number < FINDS - 1_000 else 1))
+    identify(range(MAX_FINDS), lambda number: ["mussel"] * (2 if number < MAX_FINDS - 1_000 else 1))
     sorters, sue, deadline = twenty_sorters(), Client("sue"), time.monotonic() + 10
 
     def work_through(client):
@@ -32,12 +30,12 @@ def take_late_second_looks():
         assert waiting[-1] == f"OK {len(waiting) - 1}"
         assert within(3, "SUBSCRIBE fish", lambda: sue.ask("SUBSCRIBE fish")) == "OK 0"
         given = [find for share in shares for find in share]
-    assert sorted(given) == [label(number) for number in range(FINDS - 1_000, FINDS)]
+    assert sorted(given) == [label(number) for number in range(MAX_FINDS - 1_000, MAX_FINDS)]
 
 
 # Every find is waiting, but none for the branch that's asked for.
 def ask_all_at_once():
-    identify(range(FINDS), lambda _: ["limpet"])
+    identify(range(MAX_FINDS), lambda _: ["limpet"])
     sorters = twenty_sorters()
 
     def ask():
@@ -50,13 +48,13 @@ def ask_all_at_once():
 
 # Each species has twenty finds, which are spread through the dig.
 def follow_many_species():
-    identify(range(FINDS), lambda number: [species_of(number)] * 2)
+    identify(range(MAX_FINDS), lambda number: [species_of(number)] * 2)
     listings = {}
     for first in range(1_000):
-        species, finds = species_of(first), range(first, FINDS, PHYLA * SPECIES)
+        species, finds = species_of(first), range(first, MAX_FINDS, PHYLA * SPECIES)
         notices = [f"ENTER {species} {label(n)} {species} {i + 1}" for i, n in enumerate(finds)]
         listings[species] = [*notices, "OK 20"]
-    follow("following 1,000 species", listings)
+    subscribe_to_each("following 1,000 species", listings)
 
 
 with fresh_broker(SMALL_TREE):
