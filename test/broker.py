@@ -1,4 +1,5 @@
 # What the scripts share. The test runner sets PROGRAM and PORT.
+import math
 import os
 import socket
 import subprocess
@@ -69,6 +70,9 @@ class Client:
         self.send(line)
         return self.read()
 
+    def ask_promptly(self, line):
+        return within(1, line, lambda: self.ask(line), is_quiet=True)
+
     # Returns the lines up to and including the next reply or goodbye.
     def read_listing(self, after_line=lambda: None):
         lines = [self.read()]
@@ -78,17 +82,20 @@ class Client:
         return lines
 
 
-# Has the sorters send their lines all at once, and expects an OK for each.
-def upload(shares):
+# Has the sorters send their lines all at once, and expects an OK for each, with this revision if
+# one is given. `meanwhile` is called while the broker is working through them.
+def upload(shares, revision=None, meanwhile=lambda: None):
     clients = [Client(f"s{sorter}") for sorter in range(len(shares))]
     for first in range(0, max(map(len, shares)), 1_000):
         parts = [share[first : first + 1_000] for share in shares]
         for client, part in zip(clients, parts):
             client.socket.sendall("".join(f"{line}\n" for line in part).encode())
+        meanwhile()
         for client, part in zip(clients, parts):
             for line in part:
                 reply = client.read()
-                assert reply.startswith("OK "), f"{line} got {reply!r}"
+                is_ok = reply.startswith("OK ") if revision is None else reply == f"OK {revision}"
+                assert is_ok, f"{line} got {reply!r}"
 
 
 def label(number):
@@ -106,16 +113,16 @@ def identify(numbers, groups_of):
 
 
 def timed(what, work):
+    return within(math.inf, what, work)
+
+
+def within(seconds, what, work, is_quiet=False):
     began = time.monotonic()
     result = work()
-    print(f"{what}: {time.monotonic() - began:.1f} s", flush=True)
-    return result
-
-
-def within(seconds, what, work):
-    began = time.monotonic()
-    result = timed(what, work)
-    assert time.monotonic() - began < seconds, f"{what} took over {seconds} s"
+    taken = time.monotonic() - began
+    if not is_quiet:
+        print(f"{what}: {taken:.1f} s", flush=True)
+    assert taken < seconds, f"{what} took over {seconds} s"
     return result
 
 

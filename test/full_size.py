@@ -1,23 +1,48 @@
 #!/usr/bin/env python3
-# Fills the built broker with as many finds as it holds while specialists listen, kills it, and
-# checks that it comes back with the same counts, and keeps them right for specialists who join while
-# finds are moving. Then it renames a sorter, which has to stop the broker from starting. Last, it
-# raises the quorum so that every find is waiting, hands out second looks and corrects labels.
+# Takes the built broker through the life of one full dig, in the steps at the end of this file.
+# Each step works on what the earlier ones left.
 import subprocess
-import time
 from concurrent.futures import ThreadPoolExecutor
 from pathlib import Path
 
 from broker import COMMAND, DEPTH, LARGE_TREE, MAX_FINDS, PHYLA, SORTERS, SPECIES
-from broker import Client, fresh_broker, running_broker, timed, write_files
+from broker import Client, fresh_broker, listing_of, running_broker, timed, upload, write_files
 
 
-def sort_share(sorter):
-    client = Client(f"s{sorter}")
-    finds = range(sorter, MAX_FINDS, SORTERS)
-    client.send("\n".join(f"IDENTIFY f{n} p{n % PHYLA}_species{n % SPECIES}" for n in finds))
-    for _ in finds:
-        assert client.read() == "OK 1"
+# These aren't padded as broker.py's are, so the order of their bytes isn't that of their numbers.
+def bare_label(number):
+    return f"f{number}"
+
+
+# The sorter who gives a find its first opinion.
+def finder_of(number):
+    return number % SORTERS
+
+
+# That opinion. Each phylum gets only every fourth species, so some are never named.
+def first_species(number):
+    return f"p{number % PHYLA}_species{number % SPECIES}"
+
+
+FINDS = range(MAX_FINDS)
+
+# Every sorter comes to have an opinion of this find, and they agree only on its genus.
+QUARRELED, GENUS = bare_label(0), f"p2_level{DEPTH - 2}"
+
+# Zoe's only opinion is of the find whose label sorts last, so a check of the dig ends with it.
+ZOES_FIND = max(map(bare_label, FINDS))
+
+# These keep just their first opinion until labels are corrected. Rerouting is in the other two
+# phyla, and the second looks go to the labels that sort first, which begin with f1.
+UNTOUCHED = [number for number in range(20_000, 90_000) if number % PHYLA in (1, 2)]
+
+
+# Has each find's finder send a line about it.
+def upload_by_finders(numbers, line_for, **options):
+    shares = [[] for _ in range(SORTERS)]
+    for number in numbers:
+        shares[finder_of(number)].append(line_for(number))
+    upload(shares, **options)
 
 
 def hear_whole_phylum(client, phylum):
@@ -25,20 +50,34 @@ def hear_whole_phylum(client, phylum):
     while len(heard) < MAX_FINDS // PHYLA:
         event, _, find, group, count = client.read().split()
         heard.add(find)
-        n = int(find[1:])
-        assert (event, group, int(count)) == ("ENTER", f"p{phylum}_species{n % SPECIES}", len(heard))
+        number = int(find[1:])
+        assert number % PHYLA == phylum
+        assert (event, group, int(count)) == ("ENTER", first_species(number), len(heard))
 
 
+# Reads notices as far as the next reply, which it returns. Each has to be news, and counted right.
+def read_notices(client, tray):
+    while not (line := client.read()).startswith("OK"):
+        event, _, find, _, count = line.split()
+        assert event == ("LEAVE" if find in tray else "ENTER"), line
+        tray ^= {find}
+        assert int(count) == len(tray), line
+    return line
+
+
+# A specialist listens to each phylum meanwhile.
 def fill():
-    with ThreadPoolExecutor(PHYLA + SORTERS) as pool:
-        jobs = []
+    with ThreadPoolExecutor(PHYLA) as pool:
+        listeners = []
         for phylum in range(PHYLA):
             client = Client("sue")
             assert client.ask(f"SUBSCRIBE p{phylum}_level0") == "OK 0"
-            jobs.append(pool.submit(hear_whole_phylum, client, phylum))
-        jobs += [pool.submit(sort_share, sorter) for sorter in range(SORTERS)]
-        for job in jobs:
-            job.result()
+            listeners.append(pool.submit(hear_whole_phylum, client, phylum))
+        upload_by_finders(
+            FINDS, lambda n: f"IDENTIFY {bare_label(n)} {first_species(n)}", revision=1
+        )
+        for listener in listeners:
+            listener.result()
 
 
 def list_phylum():
@@ -48,57 +87,39 @@ def list_phylum():
     assert client.read() == f"OK {MAX_FINDS // PHYLA}"
 
 
-# Moves a fifth of a sorter's finds from phylum 3 to phylum 0, or from 0 to 3, and returns them.
-def reroute_share(sorter):
-    client = Client(f"s{sorter}")
-    finds = range(sorter, MAX_FINDS, SORTERS * 5)
-    client.send("\n".join(f"IDENTIFY f{n} p{3 - n % PHYLA}_level0" for n in finds))
-    for _ in finds:
-        assert client.read() == "OK 2"
-    return {f"f{n}" for n in finds}
-
-
-# Reads notices as far as the next reply, which it returns. Each has to be news, and counted right.
-def follow(client, tray):
-    while not (line := client.read()).startswith("OK"):
-        event, _, find, _, count = line.split()
-        assert event == ("LEAVE" if find in tray else "ENTER"), line
-        tray ^= {find}
-        assert int(count) == len(tray), line
-    return line
-
-
+# A fifth of the finds in phyla 0 and 3 change places. That's done in five uploads, and another
+# specialist joins in the middle of each.
 def list_while_rerouting():
     def join_late():
         client, tray = Client("sue"), set()
         client.send("SUBSCRIBE p3_level0")
-        assert follow(client, tray) == f"OK {len(tray)}"
+        assert read_notices(client, tray) == f"OK {len(tray)}"
         return client, tray
 
-    with ThreadPoolExecutor(SORTERS) as pool:
-        listings, left, entered = [], [], []
-        for first in range(0, SORTERS, PHYLA):
-            if first % 40 == 0:
-                listings.append(pool.submit(join_late))
-            entered.append(pool.submit(reroute_share, first))
-            left.append(pool.submit(reroute_share, first + 3))
+    moved = [n for n in FINDS if n % PHYLA in (0, 3) and n // SORTERS % 5 == 0]
+    part, listings = len(moved) // 5, []
+    with ThreadPoolExecutor(5) as pool:
+        for first in range(0, len(moved), part):
+            upload_by_finders(
+                moved[first : first + part],
+                lambda n: f"IDENTIFY {bare_label(n)} p{3 - n % PHYLA}_level0",
+                revision=2,
+                meanwhile=lambda: listings.append(pool.submit(join_late)),
+            )
 
-    expected = {f"f{n}" for n in range(3, MAX_FINDS, PHYLA)}
-    expected = expected.difference(*(job.result() for job in left))
-    expected = expected.union(*(job.result() for job in entered))
-    for job in listings:
-        client, tray = job.result()
+    expected = {bare_label(n) for n in set(FINDS[3::PHYLA]) ^ set(moved)}
+    for listing in listings:
+        client, tray = listing.result()
         client.send("PING")
-        assert follow(client, tray) == "OK" and tray == expected
+        assert read_notices(client, tray) == "OK" and tray == expected
 
 
 # Every sorter names a different species of one genus.
 def quarrel():
-    for sorter in range(SORTERS):
-        assert Client(f"s{sorter}").ask(f"IDENTIFY f0 p2_species{sorter}").startswith("OK ")
+    upload([[f"IDENTIFY {QUARRELED} p2_species{sorter}"] for sorter in range(SORTERS)])
     client = Client("sue")
-    client.send("SHOW f0")
-    assert [client.read() for _ in range(SORTERS + 1)][-1] == f"OK p2_level{DEPTH - 2}"
+    client.send(f"SHOW {QUARRELED}")
+    assert [client.read() for _ in range(SORTERS + 1)][-1] == f"OK {GENUS}"
 
 
 def refuse_a_new_name():
@@ -106,35 +127,22 @@ def refuse_a_new_name():
     members.write_text(members.read_text().replace("zoe 1", "Zoe 1"))
     ended = subprocess.run(COMMAND, capture_output=True, text=True, timeout=60)
     assert (ended.returncode, ended.stdout) == (2, ""), ended
-    assert "no zoe, who has an opinion of f99999: put the name back" in ended.stderr, ended
+    assert f"no zoe, who has an opinion of {ZOES_FIND}: put the name back" in ended.stderr, ended
     assert "secret-token" not in ended.stderr
 
 
-# Lists every find, while another connection pings.
+# Lists every find, while another connection pings. Returns those that one sorter has seen.
 def list_waiting():
-    def read_listing():
-        client = Client("sue")
-        client.send("WAITING")
-        return [client.read() for _ in range(MAX_FINDS + 1)]
-
-    other = Client("sue")
+    sue, other = Client("sue"), Client("sue")
     with ThreadPoolExecutor(1) as pool:
-        listing = pool.submit(read_listing)
+        listing = pool.submit(listing_of, sue, "WAITING")
         while not listing.done():
-            assert ask_promptly(other, "PING") == "OK"
+            assert other.ask_promptly("PING") == "OK"
 
-    # Two sorters have seen f99999, and all of them have seen f0.
-    seen_once = sorted(f"f{n}" for n in range(1, MAX_FINDS) if n != 99_999)
-    last_lines = ["FIND f99999 - -", f"FIND f0 p2_level{DEPTH - 2} -", f"OK {MAX_FINDS}"]
+    seen_once = sorted(set(map(bare_label, FINDS)) - {ZOES_FIND, QUARRELED})
+    last_lines = [f"FIND {ZOES_FIND} - -", f"FIND {QUARRELED} {GENUS} -", f"OK {MAX_FINDS}"]
     assert listing.result() == [f"FIND {find} - -" for find in seen_once] + last_lines
     return seen_once
-
-
-def ask_promptly(client, line):
-    began = time.monotonic()
-    reply = client.ask(line)
-    assert time.monotonic() - began < 1, f"{line} took over a second"
-    return reply
 
 
 # Every sorter passes on five finds, all at once. Each find has then been seen by two, which puts it
@@ -143,7 +151,7 @@ def take_second_looks(seen_once):
     def look(sorter):
         client, given = Client(f"s{sorter}"), []
         for _ in range(5):
-            find = ask_promptly(client, "NEXT").removeprefix("OK ")
+            find = client.ask_promptly("NEXT").removeprefix("OK ")
             assert client.ask(f"WITHDRAW {find}") == "OK 1"
             given.append(find)
         return given
@@ -152,45 +160,46 @@ def take_second_looks(seen_once):
         given = [find for share in pool.map(look, range(SORTERS)) for find in share]
     assert len(set(given)) == len(given) and set(given) <= set(seen_once[: 2 * len(given)])
 
-    # These have to look at every find.
+    # These have to look at every find. Nobody named the first, and only the quarrel the second.
     zoe = Client("zoe")
-    assert ask_promptly(zoe, "NEXT p1_species0") == "OK -"
-    assert ask_promptly(zoe, "NEXT p2_species1") == "OK f0"
+    assert zoe.ask_promptly("NEXT p1_species0") == "OK -"
+    assert zoe.ask_promptly("NEXT p2_species1") == f"OK {QUARRELED}"
 
 
 # There's no room for the right label, so the opinion has to stay under the wrong one.
 def refuse_a_new_label():
-    client, new_label = Client("s1"), "x" * 200
-    assert client.ask(f"RELABEL f20002 {new_label}") == "ERR no_opinion"
-    assert client.ask(f"RELABEL f20001 {new_label}") == "ERR full"
-    assert [client.ask("SHOW f20001"), client.read()] == ["OPINION s1 p1_species1 1", "OK -"]
+    own, someone_elses = UNTOUCHED[:2]
+    sorter, new_label = f"s{finder_of(own)}", "x" * 200
+    client = Client(sorter)
+    assert client.ask(f"RELABEL {bare_label(someone_elses)} {new_label}") == "ERR no_opinion"
+    assert client.ask(f"RELABEL {bare_label(own)} {new_label}") == "ERR full"
+    shown = [client.ask(f"SHOW {bare_label(own)}"), client.read()]
+    assert shown == [f"OPINION {sorter} {first_species(own)} 1", "OK -"]
     assert client.ask(f"SHOW {new_label}") == "ERR no_such_find"
 
 
 # Fifty sorters at once move opinions to finds that someone else took for the same species, which
 # makes the quorum.
 def correct_labels():
-    mistyped = [n for n in range(20_001, 80_000, PHYLA) if n // SPECIES % 2 == 0]
-
-    def correct_share(sorter):
-        client, finds = Client(f"s{sorter}"), [n for n in mistyped if n % SORTERS == sorter]
-        client.send("\n".join(f"RELABEL f{n} f{n + SPECIES}" for n in finds))
-        for _ in finds:
-            assert client.read() == "OK 1"
+    mistyped = [n for n in UNTOUCHED if n % PHYLA == 1 and n // SPECIES % 2 == 0]
+    right_label = {n: bare_label(n + SPECIES) for n in mistyped}
 
     sue, tray = Client("sue"), set()
     assert sue.ask("SUBSCRIBE p1_level0") == "OK 0"
-    with ThreadPoolExecutor(SORTERS) as pool:
-        list(pool.map(correct_share, range(1, SORTERS, PHYLA)))
+    upload_by_finders(mistyped, lambda n: f"RELABEL {bare_label(n)} {right_label[n]}", revision=1)
     sue.send("PING")
-    assert follow(sue, tray) == "OK" and tray == {f"f{n + SPECIES}" for n in mistyped}
-
-    # Every sorter has an opinion of f0.
-    client = Client("s7")
-    assert ask_promptly(client, "RELABEL f0 f90002") == "OK 1"
-    assert ask_promptly(client, "RELABEL f90002 f0") == "OK 3"
+    assert read_notices(sue, tray) == "OK" and tray == set(right_label.values())
 
 
+# A sorter moves their opinion off the find that has the most, to a neighbor's find, and back.
+def correct_a_crowded_find():
+    number = UNTOUCHED[-1]
+    client, elsewhere = Client(f"s{finder_of(number + 1)}"), bare_label(number)
+    assert client.ask_promptly(f"RELABEL {QUARRELED} {elsewhere}") == "OK 1"
+    assert client.ask_promptly(f"RELABEL {elsewhere} {QUARRELED}") == "OK 3"
+
+
+# With a quorum of one, each find is placed by its first opinion. This broker ends by being killed.
 with fresh_broker(LARGE_TREE, quorum=1):
     timed("identifying every find", fill)
     assert Client("s0").ask("IDENTIFY one_too_many p0_level0") == "ERR full"
@@ -200,17 +209,17 @@ with running_broker(quorum=1) as server:
     timed("listings while finds are rerouted", list_while_rerouting)
     timed("a quarrel among all the sorters", quarrel)
     assert Client("sue").ask("SHOW " + "x" * 1_020) == "BYE too_long"
-
-    # Zoe's only opinion is of the find whose name sorts last.
-    assert Client("zoe").ask("IDENTIFY f99999 p0_level0") == "OK 1"
+    assert Client("zoe").ask(f"IDENTIFY {ZOES_FIND} p0_level0") == "OK 1"
     server.terminate()
     assert server.wait(20) == 0, "the broker didn't stop cleanly"
 
 timed("refusing a renamed sorter", refuse_a_new_name)
 write_files(LARGE_TREE)
 
+# With a quorum of two, every find is waiting.
 with running_broker(quorum=2):
     seen_once = timed("listing every find as waiting", list_waiting)
     timed("second looks by all the sorters", lambda: take_second_looks(seen_once))
     refuse_a_new_label()
     timed("correcting labels", correct_labels)
+    correct_a_crowded_find()
