@@ -1,8 +1,12 @@
 # Finds for the Right Specialist
 
-A broker that routes excavated shells and bones by the sorters' current agreement on what they are. Sorters say what a find is, as broadly or narrowly as they can. Specialists subscribe to branches of a family tree, and hear when a find enters theirs, leaves it or is disputed across its edge. Sorters can ask for the finds that need another look. Opinions are saved, so a dig can outlast a power cut.
+This is a server for an archaeological dig. A team of *sorters* works through thousands of fragments of shell and bone, called *finds*, and each find has to reach the distant *specialist* who studies its kind. The server, called the *broker*, keeps track of which find belongs to whom as the sorters change their minds.
 
-## Running it
+Each sorter tells the broker what they think a find is, as broadly as "shellfish" or as narrowly as one species. The broker puts the find in the most specific group of a family tree that enough of them support. A specialist subscribes to a branch of that tree, and hears whenever a find enters it, leaves it or is disputed across its edge. Opinions are saved on disk, so a dig can outlast a power cut.
+
+## Try it
+
+In the project's folder, build the broker, list who may connect, and start it. Each line of the list has a name, then 1 for a sorter or 0 for a specialist, and then the token that they log in with. These tokens are only for trying it out.
 
     stet build
     cat > members.txt <<END
@@ -13,19 +17,11 @@ A broker that routes excavated shells and bones by the sorters' current agreemen
     END
     tmp/main --listen 127.0.0.1:7000 --tree example/tree.txt --members members.txt
 
-| Option | |
-|-|-|
-| `--tree FILE` | One group on each line, indented with spaces under the group that it's in. `#` begins a comment. |
-| `--members FILE` | One person on each line: a name, 1 for a sorter or 0 for a specialist, and a token. Make real tokens with `openssl rand -hex 16`. |
-| `--quorum N` | The fewest opinions that can place a find in a group. It's 2 by default. |
-| `--backlog N` | How many changes a subscriber may fall behind before being cut off. It's 100,000 by default, and a `RELABEL` is two. Each change takes about 20 bytes of memory for each opinion of its find, so lower this if many sorters see every find. |
-| `--data DIR` | Where opinions are saved. It's `data` by default. |
+It logs a few notes about its new data folder, and prints `listening on 127.0.0.1:7000`. Leave it running, and open three more terminals, for ana, ben and sue. In each, connect with `nc 127.0.0.1 7000`. If you don't have `nc`, this does the same in bash:
 
-A full dig with two opinions of each find takes about 90 MB of memory, or 120 MB if they're all waiting for a second look. If you set `STET_MEMORY`, allow for that to be under 70% of it.
+    exec 3<>/dev/tcp/127.0.0.1/7000; cat <&3 & cat >&3
 
-The connection isn't encrypted, so have distant specialists come through an SSH tunnel, a VPN or a TLS proxy.
-
-Each person connects with something like `nc 127.0.0.1 7000`. Here `>` is what they type:
+Below, each line begins with whose terminal it's in. Type what follows a `>`, and the other lines are what the broker sends. Log in within 30 seconds of connecting.
 
     ana> LOGIN example-token-of-ana
     ana  OK ana sorter
@@ -45,7 +41,58 @@ Each person connects with something like `nc 127.0.0.1 7000`. Here `>` is what t
     sue  LEAVE bivalve tp2-14 shellfish 0
     sue  DISPUTE bivalve tp2-14 shellfish 0
 
-That find now needs another look, and so does one that only ana has seen. cy asks for them in turn. She can't locate the first, so she passes on it with `WITHDRAW`:
+ana takes the find labeled tp2-14 for a green-lipped mussel, and ben only says that it's a mussel. That's two opinions in support of "mussel", so sue hears that it has entered her branch, which now has one find. Then ben decides that it's a limpet. The two now agree only that it's a shellfish, so sue hears that it has left her branch and is disputed. The number in a sorter's `OK` counts their opinions of that find.
+
+The example goes on under [Second looks](#second-looks) and [Correcting a label](#correcting-a-label). Ctrl-C stops the broker. To run the example again from the start, stop it and delete the `data` folder. Before you use it for a real dig, read [Memory](#memory) and [Limits](#limits).
+
+## What's proved, and what's only tested
+
+The broker is written in Stet, whose compiler proves claims about the code for every input. These rules are proved:
+
+- A find goes to the most specific group that enough opinions support, and naming a broad group never counts against a species within it.
+- Only each sorter's latest opinion counts, and nobody else can change it. If the sorters number their opinions and withdrawals, the order in which those arrive makes no difference, unless the broker is full.
+- A subscription works out exactly which finds entered its branch, left it, or began or ceased to be disputed. Its count equals the finds in the branch each time that it catches up.
+- A sorter gets `OK` only once their opinion is saved, and it then gives way only to a later one of theirs.
+- A mistyped label is corrected in one save, which never replaces another opinion.
+- A sorter who asks for a find to look at is never given one that someone else holds, or one that they've already seen.
+
+The proofs are about what the broker decides and saves. They take the store library's word for how its tables work, and that a change is on disk when it says so. They don't say how soon an answer comes, or rule out a panic.
+
+These parts are only tested:
+
+- The broker reads its options, the tree's indentation and the members file correctly.
+- A token gives the right name and role, and a wrong one is refused.
+- Each command is read correctly, and a good one isn't refused before its rule is applied.
+- The replies and notices are worded correctly, and each is sent once and in order.
+- A subscriber catches up whenever they should, and `WAITING` lists the right finds in order.
+- The rules survive a crash, a failing disk and a shortage of memory.
+
+`stet prove --thorough` checks the proofs, and `stet test --thorough --scripts` runs the tests. [The proofs in detail](#the-proofs-in-detail) says just where each proof stops. The rest of this page has the fine points.
+
+## Options
+
+| Option | Meaning |
+|-|-|
+| `--listen HOST:PORT` | Where sorters and specialists connect. |
+| `--tree FILE` | One group on each line, indented with spaces under the group that it's in. `#` begins a comment. |
+| `--members FILE` | One person on each line: a name, 1 for a sorter or 0 for a specialist, and a token. Make real tokens with `openssl rand -hex 16`. |
+| `--quorum N` | The fewest opinions that can place a find in a group. It's 2 by default. |
+| `--backlog N` | How many changes a subscriber may fall behind before being cut off. It's 100,000 by default, and a `RELABEL` is two. Each change takes about 20 bytes of memory for each opinion of its find, so lower this if many sorters see every find. |
+| `--data DIR` | Where opinions are saved. It's `data` by default. |
+
+A full dig with two opinions of each find takes about 90 MB of memory, or 120 MB if they're all waiting for a second look. If you set `STET_MEMORY`, allow for that to be under 70% of it.
+
+The connection isn't encrypted, so have distant specialists come through an SSH tunnel, a VPN or a TLS proxy.
+
+## How a find is placed
+
+An opinion *supports* the group that it names, and each group above that. It's *against* a group that's neither above nor below the one it names. So "shellfish" is neither for nor against "mussel".
+
+A find's *agreed group* is the most specific one whose support reaches the quorum and is at least twice what's against it. The find is in that group's branch, and in each branch above. It's *disputed* for a branch while one opinion supports the branch and another is against it, whether or not it's in the branch.
+
+## Second looks
+
+Sorters can ask for the finds that need another look. In the example above, tp2-14 now does, and so will a find that only ana has seen. cy connects, and asks for them in turn. She can't locate the first, so she passes on it with `WITHDRAW`:
 
     ana> IDENTIFY tp2-15 paphies
     ana  OK 1
@@ -67,7 +114,23 @@ That find now needs another look, and so does one that only ana has seen. cy ask
     cy>  NEXT bivalve
     cy   OK -
 
-ben also looks at tp2-15, but mistypes its label. He corrects that in one step:
+A find is *waiting* for a branch while an opinion supports the branch, and its agreed group is none or is strictly above the branch. So it isn't waiting for a branch that it's in, or once it's agreed to be something else. Those that the fewest sorters have seen come first, counting withdrawals. Ties go by the bytes of the label, so `f10` is before `f2`.
+
+A connection *holds* the find that `NEXT` gave it, and nobody else is given that find meanwhile. It holds one at most, though a sorter may have several connections. A hold has no time limit, and ends only when:
+
+- the connection sends `NEXT` or `RELEASE`,
+- the holder identifies or withdraws the find, or moves an opinion to it with `RELABEL`, on any of their connections, or
+- the connection ends, or the broker stops.
+
+It stays even if the find stops waiting, and stops nobody from identifying or withdrawing.
+
+`NEXT` looks only at the finds that are waiting, so the rest of the dig costs it nothing. Other connections wait while it steps over those that it can't give. With 200,000 of up to ten opinions each, that takes a few milliseconds if they're waiting for other branches, and up to about a fifth of a second if the sorter has seen them all. Those times add up when several sorters ask at once.
+
+A dig that was begun with an older broker may have a label with a character that's now refused, such as an invisible one. `WAITING` lists that find and `NEXT` gives it out, but every command that names it gets `ERR bad_arguments`, even `WITHDRAW` and `RELABEL`. So its opinions go on counting as they are, and a sorter can't pass on it. To get past it, leave one connection holding it, and work on another. That has to be done again whenever the holding connection ends.
+
+## Correcting a label
+
+To finish the example, ben also looks at tp2-15, but mistypes its label. He corrects that in one step:
 
     ben> IDENTIFY tp2-51 paphies
     ben  OK 1
@@ -84,28 +147,6 @@ Edit the members file, and restart the broker. Opinions belong to a name, and na
 - **To retire a sorter,** keep their line, with role 0 and a new token. Their opinions go on counting.
 - **A name can be changed or removed only once its opinions are withdrawn.** Log in as a sorter under the old name, and `WITHDRAW` each one. `SHOW` still lists those withdrawals. A name that never spoke can be changed or removed at any time.
 - **Two names in the file are always taken as two people.** Someone who's given a second name while their first still has opinions can count twice.
-
-## How a find is placed
-
-An opinion *supports* the group that it names, and each group above that. It's *against* a group that's neither above nor below the one it names. So "shellfish" is neither for nor against "mussel".
-
-A find's *agreed group* is the most specific one whose support reaches the quorum and is at least twice what's against it. The find is in that group's branch, and in each branch above. It's *disputed* for a branch while one opinion supports the branch and another is against it, whether or not it's in the branch.
-
-## Second looks
-
-A find is *waiting* for a branch while an opinion supports the branch, and its agreed group is none or is strictly above the branch. So it isn't waiting for a branch that it's in, or once it's agreed to be something else. Those that the fewest sorters have seen come first, counting withdrawals. Ties go by the bytes of the label, so `f10` is before `f2`.
-
-A connection *holds* the find that `NEXT` gave it, and nobody else is given that find meanwhile. It holds one at most, though a sorter may have several connections. A hold has no time limit, and ends only when:
-
-- the connection sends `NEXT` or `RELEASE`,
-- the holder identifies or withdraws the find, or moves an opinion to it with `RELABEL`, on any of their connections, or
-- the connection ends, or the broker stops.
-
-It stays even if the find stops waiting, and stops nobody from identifying or withdrawing.
-
-`NEXT` looks only at the finds that are waiting, so the rest of the dig costs it nothing. Other connections wait while it steps over those that it can't give. With 200,000 of up to ten opinions each, that takes a few milliseconds if they're waiting for other branches, and up to about a fifth of a second if the sorter has seen them all. Those times add up when several sorters ask at once.
-
-A dig that was begun with an older broker may have a label with a character that's now refused, such as an invisible one. `WAITING` lists that find and `NEXT` gives it out, but every command that names it gets `ERR bad_arguments`, even `WITHDRAW` and `RELABEL`. So its opinions go on counting as they are, and a sorter can't pass on it. To get past it, leave one connection holding it, and work on another. That has to be done again whenever the holding connection ends.
 
 ## The protocol
 
@@ -143,17 +184,9 @@ A client that reads slowly holds up nobody else, but it gets `BYE behind` in two
 
 So in a quiet dig a slow reader is kept, unless the broker sees it take nothing for 60 seconds, which can happen below about 10 KB a second. `BYE behind` may come in the middle of a list, in place of its `OK`, though never in the middle of a line. All that came before it is right, but the list is incomplete, so reconnect and ask again.
 
-## What's proved
+## The proofs in detail
 
-The proofs are about what the broker decides and saves. They take the store library's word for how its tables work, and that a change is on disk when it says so. They don't say how soon an answer comes, or rule out a panic.
-
-For every rule, these parts are only tested:
-
-- reading the options, the tree's indentation and the members file,
-- that a token gives the right name and role, and that a wrong one is refused,
-- reading a command, and that a good one isn't refused before its rule is applied,
-- wording the replies and notices, and sending each once and in order, and
-- what happens in a crash, when the disk fails or when memory is short.
+Each rule leaves out the parts that are [only tested](#whats-proved-and-whats-only-tested), and those in its last column.
 
 | Rule | What's proved | What else is left out |
 |-|-|-|
@@ -173,7 +206,7 @@ For every rule, these parts are only tested:
 
 Each save is also checked as it's made, and is refused if it would lose an opinion, or would edit a find without adding the change to the backlog.
 
-## What's tested
+## The tests in detail
 
 - The whole server is compared with a plain model, reply by reply and notice by notice, on generated trees. Between steps it may be stopped, killed or lose power, and come back with another tree or quorum, or with a sorter renamed, retired or removed. Each sorter has two connections, which take and release finds and correct labels.
 - Opinions arrive in the middle of long listings, both in set orders and in races.
@@ -194,3 +227,5 @@ Each save is also checked as it's made, and is refused if it would lose an opini
 - **second_looks** shares the queue and the holds among the connections, and answers the commands about waiting finds.
 - **talk** handles a connection, with **protocol**, **names** and **members** to check what it sends, and **wire** to write to it.
 - **main** reads the options and the **tree** into a **site**, and checks the saved opinions against it.
+
+The tests that run the whole broker are in src/scenes/, with a file for each subject and their shared steps in helpers.tests. Those about starting it are in src/main.tests. The scripts share test/broker.py.
