@@ -80,7 +80,21 @@ These parts are only tested:
 | `--backlog N` | How many changes a subscriber may fall behind before being cut off. It's 100,000 by default, and a `RELABEL` is two. Each change takes about 20 bytes of memory for each opinion of its find, so lower this if many sorters see every find. |
 | `--data DIR` | Where opinions are saved. It's `data` by default. |
 
-A full dig with two opinions of each find takes about 90 MB of memory, or 120 MB if they're all waiting for a second look. If you set `STET_MEMORY`, allow for that to be under 70% of it.
+## Memory
+
+The broker keeps the whole dig in memory. Its limit is `STET_MEMORY`, as in `STET_MEMORY=250M tmp/main …`, or else all that the machine has. At 70% of the limit it begins to cut off slow readers, and at 75% it answers opinions with `ERR try_later`.
+
+An upload takes much more memory than the same dig does at rest, so set the limit for the upload. These figures were measured with a hundred sorters uploading 200,000 finds, with labels of 20 bytes, species from the example tree and the default backlog. Under these limits every opinion got `OK`.
+
+| Opinions of each find | After a restart | Peak during the upload | Set at least |
+|-|-|-|-|
+| Two that agree | 80 MB | 130 MB | `STET_MEMORY=200M` |
+| Two that leave it waiting | 105 MB | 155 MB | `STET_MEMORY=250M` |
+| Ten | 370 MB | 585 MB | `STET_MEMORY=900M` |
+
+Longer labels take more, and with 200 bytes each the second row peaked at 260 MB. A slow reader adds to the peak too, until it's cut off. For a dig of another shape, measure its peak and allow at least half as much again.
+
+A dig that nearly filled its limit under an older broker needs a higher limit now, since the broker also keeps an index of the groups and a queue of the waiting finds. The dig in the second row used to take 75 MB after a restart.
 
 The connection isn't encrypted, so have distant specialists come through an SSH tunnel, a VPN or a TLS proxy.
 
@@ -180,7 +194,7 @@ A *revision* numbers one sorter's opinions of one find, and the highest counts w
 A client that reads slowly holds up nobody else, but it gets `BYE behind` in two cases:
 
 - It's a subscriber, and has fallen more than `--backlog` changes behind.
-- Memory is short, the broker is waiting for it to read a list or notices, and the dig has had more than 100 changes since the moment that those show. Memory is short once 70% of the limit is in use, which is `STET_MEMORY`, as in `STET_MEMORY=200M`, or else all that the machine has. A list has to keep its own copy of what changes while it's being read, and this frees that for the sorters.
+- Memory is short, the broker is waiting for it to read a list or notices, and the dig has had more than 100 changes since the moment that those show. Memory is short once 70% of [the limit](#memory) is in use. A list has to keep its own copy of what changes while it's being read, and this frees that for the sorters.
 
 So in a quiet dig a slow reader is kept, unless the broker sees it take nothing for 60 seconds, which can happen below about 10 KB a second. `BYE behind` may come in the middle of a list, in place of its `OK`, though never in the middle of a line. All that came before it is right, but the list is incomplete, so reconnect and ask again.
 
@@ -218,7 +232,7 @@ Each save is also checked as it's made, and is refused if it would lose an opini
 - No token is sent to anyone, logged or saved.
 - test/full_size.py runs the built broker with 200 sorters and 200,000 finds, has specialists join while finds are being rerouted, and renames a sorter. Then it lists all 200,000 as waiting, and has every sorter ask for second looks, each of which has to come within a second. Last, fifty sorters correct labels at once, and one is refused a new label since the broker is full.
 - test/large_dig.py times second looks in a full dig where few finds are waiting, and where all are waiting for another branch. Then it times 1,000 subscriptions to species, and checks every notice. test/drawn_branches.py does that for the branches of a drawn tree.
-- The scripts in slow/ have the slow readers list the waiting finds, and time `NEXT` with ten opinions of each find. The gate doesn't run them. Run each in an empty folder, with the built broker's path in `PROGRAM` and a free port in `PORT`.
+- The scripts in slow/ have the slow readers list the waiting finds, time `NEXT` with ten opinions of each find, and upload a full dig under each limit in [Memory](#memory). The gate doesn't run them. Run each in an empty folder, with the built broker's path in `PROGRAM` and a free port in `PORT`.
 
 ## The code
 
