@@ -17,18 +17,14 @@ None.
 11. Someone else's slow link never gets me disconnected.
 
 ## Other rules
-- A find exists from the first time a sorter identifies or withdraws it, and is never removed, even once every opinion is withdrawn. The broker holds 200,000, and then answers `ERR full` for new ones.
-- A name has at most 200 bytes, and only Unicode's letters, marks, numbers, punctuation and symbols, none of them invisible. A line has at most 1,024 bytes. Names are sent back with their case folded, so `Maße` is `masse`, and no two groups may share one.
+- The name of a find or a group has only Unicode's letters, marks, numbers, punctuation and symbols, none of them invisible. Names are sent back with their case folded, so `Maße` is `masse`, and no two groups may share one.
 - If a sorter gives two opinions of a find the same revision, the group whose name sorts last counts, and a withdrawal loses to any group. Sending the opinion that already counts, with its revision, gets `OK` again, unless the broker gave it a revision past 9 × 10^18, which gets `ERR bad_arguments`.
-- Revisions aren't compared with the clock. After one from a clock that was far in the future, the sorter gets `ERR superseded` for that find until they leave the number out or send a higher one.
-- The backlog is the operator's to size. It's kept even with no subscribers, and doesn't give way when memory is short. If it fills the memory, nearly every statement gets `ERR try_later` until a restart.
-- When memory is short, every slow reader whose list is out of date is cut off, and not just the oldest. The broker can't tell a slow link from a client that pauses for a moment, so in a dig that itself fills 70% of the memory, any long list may be cut off during an upload.
 - A find that moves between groups inside a branch causes no notice for that branch.
 - When one opinion causes two notices for a branch, `ENTER` or `LEAVE` comes first.
 - Any member may subscribe to any branch and see every opinion, and may have several connections.
-- A client is dropped after 30 seconds of silence before its login, or 60 in the middle of a line. Once logged in, it may be silent between lines for as long as it likes. One that reads nothing for 60 seconds is dropped, unless all that's waiting for it fits in the connection's buffers. So is one that reads too slowly for the broker to see any progress in that time.
+- A client is dropped after 30 seconds of silence before its login, or 60 in the middle of a line. Once logged in, it may be silent between lines for as long as it likes. One that reads nothing for 60 seconds is dropped, unless all that's waiting for it fits in the connection's buffers. The broker only sees progress in large steps, so a very slow reader counts as reading nothing.
 - The tree, the members and the quorum are read at startup, and the saved opinions are weighed by the new ones. The broker won't start if the tree lacks a group that a current opinion names. If a sorter's name is missing too, that is reported first.
-- A command is refused first for `bad_arguments`, then for `not_a_sorter`, then for `no_such_group`, and only then for a reason of its own. A refused command changes no opinion or hold.
+- A command is refused first for `bad_arguments`, then for `not_a_sorter`, then for `no_such_group`, and only then for a reason of its own. A refused command changes no opinion or hold, though one that gets `ERR maybe_saved` may have.
 - A statement ends its sorter's hold at the moment that it starts to count. So the hold stays while it's being saved, and after `ERR try_later`.
 - A connection has ended once the broker finds that it has. So a link that dies silently keeps its hold until TCP gives up on it, and one that's closed during a save keeps it until the save is over.
 - With 200,000 finds of up to ten opinions each, a lone `NEXT` answers within a second. So do twenty at once, unless their sorters have each seen tens of thousands of the finds that are still waiting. A long `WAITING` stalls no other connection.

@@ -77,26 +77,8 @@ These parts are only tested:
 | `--tree FILE` | One group on each line, indented with spaces under the group that it's in. `#` begins a comment. |
 | `--members FILE` | One person on each line: a name, 1 for a sorter or 0 for a specialist, and a token. Make real tokens with `openssl rand -hex 16`. |
 | `--quorum N` | The fewest opinions that can place a find in a group. It's 2 by default. |
-| `--backlog N` | How many changes a subscriber may fall behind before being cut off. It's 100,000 by default, and a `RELABEL` is two. Each change takes about 20 bytes of memory for each opinion of its find, so lower this if many sorters see every find. |
+| `--backlog N` | How many changes a subscriber may fall behind before being cut off. It's 100,000 by default, and a `RELABEL` is two. See [Limits](#readers-and-speed) before you change it. |
 | `--data DIR` | Where opinions are saved. It's `data` by default. |
-
-## Memory
-
-The broker keeps the whole dig in memory. Its limit is `STET_MEMORY`, as in `STET_MEMORY=250M tmp/main …`, or else all that the machine has. At 70% of the limit it begins to cut off slow readers, and at 75% it answers opinions with `ERR try_later`.
-
-An upload takes much more memory than the same dig does at rest, so set the limit for the upload. These figures were measured with a hundred sorters uploading 200,000 finds, with labels of 20 bytes, species from the example tree and the default backlog. Under these limits every opinion got `OK`.
-
-| Opinions of each find | After a restart | Peak during the upload | Set at least |
-|-|-|-|-|
-| Two that agree | 80 MB | 130 MB | `STET_MEMORY=200M` |
-| Two that leave it waiting | 105 MB | 155 MB | `STET_MEMORY=250M` |
-| Ten | 370 MB | 585 MB | `STET_MEMORY=900M` |
-
-Longer labels take more, and with 200 bytes each the second row peaked at 260 MB. A slow reader adds to the peak too, until it's cut off. For a dig of another shape, measure its peak and allow at least half as much again.
-
-A dig that nearly filled its limit under an older broker needs a higher limit now, since the broker also keeps an index of the groups and a queue of the waiting finds. The dig in the second row used to take 75 MB after a restart.
-
-The connection isn't encrypted, so have distant specialists come through an SSH tunnel, a VPN or a TLS proxy.
 
 ## How a find is placed
 
@@ -137,10 +119,6 @@ A connection *holds* the find that `NEXT` gave it, and nobody else is given that
 - the connection ends, or the broker stops.
 
 It stays even if the find stops waiting, and stops nobody from identifying or withdrawing.
-
-`NEXT` looks only at the finds that are waiting, so the rest of the dig costs it nothing. Other connections wait while it steps over those that it can't give. With 200,000 of up to ten opinions each, that takes a few milliseconds if they're waiting for other branches, and up to about a fifth of a second if the sorter has seen them all. Those times add up when several sorters ask at once.
-
-A dig that was begun with an older broker may have a label with a character that's now refused, such as an invisible one. `WAITING` lists that find and `NEXT` gives it out, but every command that names it gets `ERR bad_arguments`, even `WITHDRAW` and `RELABEL`. So its opinions go on counting as they are, and a sorter can't pass on it. To get past it, leave one connection holding it, and work on another. That has to be done again whenever the holding connection ends.
 
 ## Correcting a label
 
@@ -183,9 +161,9 @@ A client may send many commands without waiting, and each reply is sent as soon 
 | `TREE` | `GROUP name parent` for each group, and then `OK`. |
 | `PING` | `OK`. Like any reply, it follows the notices for all that was confirmed before the command. |
 
-A notice is `EVENT branch find agreed-group count`. The event is `ENTER`, `LEAVE`, `DISPUTE` or `SETTLE`, which ends a dispute. The count is the finds now in the branch. Subscriptions end with their connection, so after reconnecting, subscribe again and start from nothing. That takes about a millisecond for a small branch, however large the dig is. A branch with opinions of more than a few thousand finds takes a pass over the whole dig.
+A notice is `EVENT branch find agreed-group count`. The event is `ENTER`, `LEAVE`, `DISPUTE` or `SETTLE`, which ends a dispute. The count is the finds now in the branch. Subscriptions end with their connection, so after reconnecting, subscribe again and start from nothing.
 
-A *revision* numbers one sorter's opinions of one find, and the highest counts whenever it arrives. A sorter may give any from 1 to 9 × 10^18. A program on a poor link should send one, such as the time, so that it can safely send again. Without one, an opinion gets the next number when the broker comes to it, even if that's past the limit. So without numbers, an upload that's still running can replace a correction that was sent on another connection, even after the correction got `OK`.
+A *revision* numbers one sorter's opinions of one find, and the highest counts whenever it arrives. A sorter may give any from 1 to 9 × 10^18. A program on a poor link should send one, such as the time, so that it can safely send again. Without one, an opinion gets the next number when the broker comes to it, even if that's past the limit.
 
 `ERR` is followed by a word from [src/refusal.stet](src/refusal.stet). After `ERR maybe_saved` or no reply, an opinion may or may not have been saved. A `RELABEL` that was saved gets `ERR no_opinion` if it's sent again, unless there's an opinion under `wrong` once more. If the broker ends a connection, it tries to send `BYE` and one of `behind`, `busy`, `shutdown`, `timeout` or `too_long`.
 
@@ -196,7 +174,66 @@ A client that reads slowly holds up nobody else, but it gets `BYE behind` in two
 - It's a subscriber, and has fallen more than `--backlog` changes behind.
 - Memory is short, the broker is waiting for it to read a list or notices, and the dig has had more than 100 changes since the moment that those show. Memory is short once 70% of [the limit](#memory) is in use. A list has to keep its own copy of what changes while it's being read, and this frees that for the sorters.
 
-So in a quiet dig a slow reader is kept, unless the broker sees it take nothing for 60 seconds, which can happen below about 10 KB a second. `BYE behind` may come in the middle of a list, in place of its `OK`, though never in the middle of a line. All that came before it is right, but the list is incomplete, so reconnect and ask again.
+So in a quiet dig a slow reader is kept, unless it's [very slow](#readers-and-speed). `BYE behind` may come in the middle of a list, in place of its `OK`, though never in the middle of a line. All that came before it is right, but the list is incomplete, so reconnect and ask again.
+
+## Memory
+
+The broker keeps the whole dig in memory. Its limit is `STET_MEMORY`, as in `STET_MEMORY=250M tmp/main …`, or else all that the machine has. At 70% of the limit it begins to cut off slow readers, and at 75% it answers opinions with `ERR try_later`.
+
+An upload takes much more memory than the same dig does at rest, so set the limit for the upload. These figures were measured with a hundred sorters uploading 200,000 finds, with labels of 20 bytes, species from the example tree and the default backlog. Under these limits every opinion got `OK`.
+
+| Opinions of each find | After a restart | Peak during the upload | Set at least |
+|-|-|-|-|
+| Two that agree | 80 MB | 130 MB | `STET_MEMORY=200M` |
+| Two that leave it waiting | 105 MB | 155 MB | `STET_MEMORY=250M` |
+| Ten | 370 MB | 585 MB | `STET_MEMORY=900M` |
+
+Longer labels take more, and with 200 bytes each the second row peaked at 260 MB. A slow reader adds to the peak too, until it's cut off. For a dig of another shape, measure its peak and allow at least half as much again.
+
+A dig that nearly filled its limit under an older broker needs a higher limit now, since the broker also keeps an index of the groups and a queue of the waiting finds. The dig in the second row used to take 75 MB after a restart.
+
+## Limits
+
+### Sizes
+
+- The broker holds 200,000 finds, and then answers `ERR full` for new ones.
+- A find exists from the first time a sorter identifies or withdraws it, and is never removed, even once every opinion is withdrawn. So `WITHDRAW` of an unknown label makes a find for good, and one sorter can fill the broker.
+- The name of a find or a group has at most 200 bytes, and a line has at most 1,024.
+
+### Running the broker
+
+- Stop the broker before you replace its data folder, as you would to restore a backup. Otherwise later opinions get `OK` and are lost.
+- After you edit the tree, check it with `TREE`, since the broker accepts some slips. Commenting out a group's line can move its species to the group before it, and one extra space can do that to the group itself. A `#` cuts a name short, so `morph#1` is `morph`.
+- Tokens must be long and random. The broker accepts short ones, and doesn't slow guesses that come from the loopback address, as they do through a tunnel.
+- The connection isn't encrypted, so have distant specialists come through an SSH tunnel, a VPN or a TLS proxy.
+
+### Labels and names
+
+- Labels that only look alike are different finds, as `tp2-14` is with a hyphen and with an en dash. With a space instead, `WITHDRAW tp2 14` reads 14 as a revision of the find `tp2`.
+- Members' names that only look alike are different people too, such as `René` with its accent typed in two ways. In `WAITING`, a member named `-` looks like no holder.
+- `RELABEL` leaves a withdrawal under the wrong label. So if a real find has that label, `NEXT` never gives it to that sorter.
+
+### Revisions
+
+- A revision past 9 × 10^18, which the broker can give, gets `ERR bad_arguments` when it's sent back.
+- Revisions aren't compared with the clock. After one from a clock that was far in the future, the sorter gets `ERR superseded` for that find until they leave the number out or send a higher one.
+- Without revisions, an upload that's still running can replace a correction that was sent on another connection, even after the correction got `OK`.
+
+### Readers and speed
+
+- A tiny backlog cuts off even subscribers who read promptly. With twenty sorters uploading, `--backlog 5` did and `--backlog 20` didn't.
+- A large backlog takes memory. Each change takes about 20 bytes for each opinion of its find, so lower it if many sorters see every find. It's kept even with no subscribers, and doesn't give way when memory is short. If it fills the memory, nearly every opinion gets `ERR try_later` until a restart.
+- When memory is short, every slow reader whose list is out of date is cut off, and not just the oldest. The broker can't tell a slow link from a client that pauses for a moment, so in a dig that itself fills 70% of the memory, any long list may be cut off during an upload.
+- A client that reads a long list at less than about 10 KB a second may be dropped, as if it had stopped reading.
+- `NEXT` looks only at the finds that are waiting, and other connections wait while it steps over those that it can't give. With 200,000 of up to ten opinions each, that takes a few milliseconds if they're waiting for other branches, and up to about a fifth of a second if the sorter has seen them all. Those times add up when several sorters ask at once.
+- `SUBSCRIBE` takes about a millisecond for a small branch, however large the dig is. It goes through the whole dig for a branch with opinions of more than a few thousand finds, and `WAITING` always does.
+
+### Digs that were begun with an older broker
+
+Older brokers accepted some characters that are now refused, such as invisible ones.
+
+- A dig whose current opinions name a group with such a character can't be opened, whether or not the tree has that name.
+- A find whose label has one is listed by `WAITING` and given out by `NEXT`, but every command that names it gets `ERR bad_arguments`, even `WITHDRAW` and `RELABEL`. So its opinions go on counting as they are, their sorters can't be renamed or removed, and nobody can pass on it. To get past it, leave one connection holding it, and work on another. That has to be done again whenever the holding connection ends.
 
 ## The proofs in detail
 
