@@ -120,6 +120,7 @@ fn Queue.first_offer(self, sorter: Str, branch: Lineage?, holds: Holds, state: S
     invariant 0 <= done <= all.size and identical(_rest.entries(), all[done..])
     invariant every i in 0..done { not @offers(all[i].key, sorter, branch, holds, state) }
 
+    // The loop's entry is the next in order, and is what a lookup of its place gives.
     prove identical(entry, all[done])
     prove identical(@entries.get(entry.key), some(entry.value))
     label = entry.key.label
